@@ -1,0 +1,60 @@
+// Finds where a batch stayed inside a phase's band for long enough.
+import ./batches { Batch, Reading }
+import ./recipes { Phase }
+
+// Consecutive readings of a batch, by position. It includes both ends.
+pub data Span { first: Size, last: Size }
+
+// The rule for a hold. Only claims use it, and it shares no helper with the code that it judges.
+pub spec fn is_hold(readings: [Reading], phase: Phase, max_gap: Duration, span: Span) -> Bool {
+  span.first <= span.last < readings.size
+    and readings[span.last].at - readings[span.first].at >= phase.hold
+    and (every i in span.first..=span.last { phase.low <= readings[i].temperature <= phase.high })
+    and (every i in span.first..span.last { readings[i + 1].at - readings[i].at <= max_gap })
+}
+
+pub fn has_gap_after(readings: [Reading], index: Size, max_gap: Duration) -> Bool {
+  index < readings.size - 1 and readings[index + 1].at - readings[index].at > max_gap
+}
+
+pub fn Span.duration(self, readings: [Reading]) -> Duration {
+  readings[@last].at - readings[@first].at
+}
+
+// Returns the first hold to be completed by the readings from position `start` on. It ends at the
+// reading that completes it, even if the batch stays in the band for longer.
+pub fn first_hold(batch: Batch, phase: Phase, max_gap: Duration, start: Size) -> Span? {
+  claim if result is some(hold) {
+    hold.first >= start and is_hold(batch.readings, phase, max_gap, hold)
+  }
+
+  claim every other: Span {
+    if other.first >= start and is_hold(batch.readings, phase, max_gap, other) {
+      result is some(hold) and hold.last <= other.last
+    }
+  }
+
+  readings = batch.readings
+  var first = start
+  for last in start..readings.size {
+    // The stretch that began at `first` is unbroken so far, and couldn't have begun any earlier.
+    invariant start <= first <= last
+    invariant every i in first..last {
+      phase.is_in_band(readings[i].temperature) and not has_gap_after(readings, i, max_gap)
+    }
+
+    invariant first == start
+      or not phase.is_in_band(readings[first - 1].temperature)
+      or has_gap_after(readings, first - 1, max_gap)
+    invariant every other: Span {
+      if other.first >= start and other.last < last { not is_hold(readings, phase, max_gap, other) }
+    }
+
+    is_in_band = phase.is_in_band(readings[last].temperature)
+    stretch = Span { first, last }
+    if is_in_band and stretch.duration(readings) >= phase.hold { return stretch }
+    if not is_in_band or has_gap_after(readings, last, max_gap) { first = last + 1 }
+  }
+
+  none
+}

@@ -1,0 +1,43 @@
+// A recipe, and ways to make batches, for the tests to share.
+import ./batches { Batch, Reading }
+import ./recipes { Phase, Recipe, Temperature }
+
+pub const dark = Recipe {
+  melt: Phase { low: 45, high: 50, hold: 2m },
+  cool: Phase { low: 27, high: 28, hold: 2m },
+  warm: Phase { low: 31, high: 32, hold: 1m },
+  ceiling: 32.5,
+  max_gap: 90s,
+}
+
+// Each point is the time since the previous reading, and a temperature.
+pub fn timed_batch(points: [(Duration, Temperature)]) -> Batch {
+  var at = Moment.epoch(), readings = List<Reading>()
+  for index, (wait, temperature) in points {
+    at += wait
+    readings.push(Reading { line: index + 2, at, time_text: "{at.seconds()}s", temperature })
+  }
+
+  var batch = Batch("sample", readings[0])
+  for reading in readings[1..] {
+    batch.add(reading) catch _ { panic("a wait is negative") }
+  }
+
+  batch
+}
+
+// Makes a batch with a reading each minute, from a text such as "46 47 - 46". A dash is a minute
+// that has no reading.
+pub fn batch_of(minutes: Str) -> Batch {
+  var points = List<(Duration, Temperature)>(), wait = 0s
+  for word in minutes.words() {
+    if word != "-" {
+      points.push((wait, Temperature.read(word) else panic("not a temperature")))
+      wait = 0s
+    }
+
+    wait += 1m
+  }
+
+  timed_batch(points)
+}
