@@ -1,0 +1,102 @@
+// Reads a log, which is a CSV file with these three columns and any others, in any order:
+//
+//     batch,time,temperature
+//     dark-1,2027-01-06 09:00:00,46.2
+import csv
+import time
+import unicode
+import ./batches { Batch, Reading }
+import ./input { InputError, read_temperature }
+
+data Columns { batch: Size, time: Size, temperature: Size }
+
+// A time with no UTC offset is kept as if it were UTC, since only differences matter.
+data Timestamp { at: Moment, has_offset: Bool }
+
+data OpenBatch { batch: Batch, has_offsets: Bool }
+
+// Returns the batches in the order in which they first appear.
+pub fn parse(text: Str) -> List<Batch> {
+  // An empty log has no batch that fails, so it would look like a success.
+  claim if succeeds { result.size > 0 }
+
+  batches = read_batches(text) catch csv.ParseError(e) {
+    fail InputError { line: e.line, message: "{e.kind.message()}" }
+  }
+
+  if batches.is_empty() { fail InputError { message: "the log has no readings" } }
+  batches
+}
+
+fn read_batches(text: Str) -> List<Batch> {
+  var reader = csv.named_reader(text, ',')
+  reader.rename_columns(name => name.trim().lower_ascii())
+  columns = Columns {
+    batch: find_column(reader.names, "batch"),
+    time: find_column(reader.names, "time"),
+    temperature: find_column(reader.names, "temperature"),
+  }
+
+  var by_name = Map<Text, OpenBatch>()
+  while reader.next() {
+    // A spreadsheet saves an empty row as a line of commas.
+    if reader.row.all(cell => cell.is_blank()) { continue }
+    add_row(edit by_name, reader.row, columns, reader.line)
+  }
+
+  var batches = List<Batch>()
+  for _, open in take by_name { batches.push(open.batch) }
+  batches
+}
+
+fn find_column(names: [Text], name: Str) -> Size {
+  names.find_where(other => other == name) else fail InputError {
+    message: "the log has no {name} column: begin it with the line batch,time,temperature",
+  }
+}
+
+fn add_row(edit by_name: Map<Text, OpenBatch>, row: [Text], columns: Columns, line: Size) {
+  name = unicode.trim(row[columns.batch])
+  if name.is_empty() {
+    fail InputError { line, message: "this reading has no batch name" }
+  }
+
+  time_text = row[columns.time].trim()
+  timestamp = parse_timestamp(time_text) else fail InputError {
+    line,
+    message: "\"{time_text}\" isn't a date and time: write one such as 2027-01-06 09:30:00",
+  }
+
+  temperature = read_temperature(row[columns.temperature].trim(), line)
+  reading = Reading { line, at: timestamp.at, time_text, temperature }
+
+  // If "Dark" and "dark" were two batches, a slip in typing could hide a reading from its batch.
+  key = unicode.name_key(name)
+  if edit by_name.get(key) is some(open) {
+    open.add(reading, timestamp.has_offset)
+  } else {
+    by_name[key] = OpenBatch { batch: Batch(name, reading), has_offsets: timestamp.has_offset }
+  }
+}
+
+fn OpenBatch.add(edit self, take reading: Reading, has_offset: Bool) {
+  line = reading.line
+  if has_offset != @has_offsets {
+    fail InputError { line, message: "either all of a batch's times have a UTC offset, or none do" }
+  }
+
+  @batch.add(reading) catch e {
+    fail InputError {
+      line,
+      message: "this reading is earlier than the batch's previous one, on line {e.previous_line}",
+    }
+  }
+}
+
+fn parse_timestamp(text: Str) -> Timestamp? {
+  if time.parse(text) is some(at) { return Timestamp { at, has_offset: true } }
+  (date_text, clock_text) = text.cut(if text.has('T') { 'T' } else { ' ' })
+  date = try time.Date.parse(date_text)
+  clock = try time.TimeOfDay.parse(try clock_text)
+  Timestamp { at: date.at(clock), has_offset: false }
+}
