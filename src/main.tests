@@ -1,0 +1,89 @@
+// These tests run the real main on a simulated machine.
+import server/scenarios { CommandResult, run_command, write_file }
+
+const recipe_text = """
+  melt 45 to 50 for 1m
+  cool 27 to 28 for 1m
+  warm 31 to 32 for 1m
+  ceiling 32.5
+  """
+
+const good_log = """
+  batch,time,temperature
+  a,2027-01-06 09:00,46
+  a,2027-01-06 09:01,46
+  a,2027-01-06 09:02,27
+  a,2027-01-06 09:03,27
+  a,2027-01-06 09:04,31
+  a,2027-01-06 09:05,31
+  """
+
+fn with_tool(scene: fn()) {
+  scenarios.run(main, autostart: false, files: [("recipe", recipe_text), ("log", good_log)], scene)
+}
+
+fn headlines(result: CommandResult) -> List<Text> {
+  result.stdout.lines()
+    .filter(line => not line.is_empty() and not line.starts_with(" "))
+    .map(line => "{line}")
+}
+
+fn refused(message: Str) -> CommandResult {
+  CommandResult { exit_code: 2, stderr: "temper: {message}\n" }
+}
+
+test "a log that passes exits with 0, from a file or from standard input" with scenarios {
+  with_tool(() => {
+    result = run_command("recipe log")
+    expect result.exit_code == 0 and result.stderr == ""
+    expect headlines(result) == ["PASS  a", "1 batch: 1 passed, 0 failed"]
+    expect run_command("recipe -", input: good_log) == result
+  })
+}
+
+test "one failed batch exits with 1, and the others are still judged" with scenarios {
+  with_tool(() => {
+    result = run_command("recipe -", input: "{good_log}\nb,2027-01-06 09:00,46")
+    expect result.exit_code == 1
+    expect headlines(result) == ["PASS  a", "FAIL  b", "2 batches: 1 passed, 1 failed"]
+  })
+}
+
+test "a bad line exits with 2, and no batch is passed without it" with scenarios {
+  with_tool(() => {
+    expect run_command("recipe -", input: "{good_log}\n,2027-01-06 09:06,40")
+      == refused("standard input, line 8: this reading has no batch name")
+  })
+}
+
+test "a file that can't be used is named" with scenarios {
+  with_tool(() => {
+    write_file("empty", "")
+    write_file("latin1", [u8(0xb0), 'C'])
+    expect run_command("missing log") == refused("missing: no such file or folder")
+    expect run_command("recipe missing") == refused("missing: no such file or folder")
+    expect run_command("empty log") == refused("empty: the recipe has no melt line")
+    expect run_command("recipe latin1") == refused("latin1: this isn't UTF-8 text")
+    expect run_command("recipe").exit_code == 2
+  })
+}
+
+test "damage to either file is judged or refused, and never crashes" (
+  is_recipe: Bool,
+  position: u16,
+  new_byte: u8?,
+) with scenarios {
+  var damaged = copy (if is_recipe { recipe_text } else { good_log }).bytes
+  index = Int(position) % damaged.size
+  if new_byte is some(byte) { damaged[index] = byte } else { damaged.truncate(index) }
+  with_tool(() => {
+    write_file(if is_recipe { "recipe" } else { "log" }, damaged)
+    result = run_command("recipe log")
+    if result.exit_code == 2 {
+      expect result.stdout == "" and result.stderr.starts_with("temper: ")
+    } else {
+      expect result.exit_code == if result.stdout.ends_with(", 0 failed\n") { 0 } else { 1 }
+      expect result.stderr == ""
+    }
+  })
+}
