@@ -1,9 +1,12 @@
 // Explains a verdict, with a finding for each phase and one for the ceiling.
 import time
-import ./batches { Reading }
-import ./holds { Span }
+import ./batches { Batch, Reading }
+import ./holds { Span, first_hold, has_gap_after, stretches }
 import ./recipes { Phase, Recipe, Temperature }
 import ./verdicts { Verdict }
+
+// A thermometer that hovers at the edge of a band can make hundreds of short stretches.
+const max_stretches_cited = 3
 
 pub table Status | label: Str {
   met            | "ok"
@@ -15,17 +18,18 @@ pub data Finding { subject: Text, status: Status, summary: Text, citations: List
 
 pub data Citation { reading: Reading, note: Text }
 
-pub fn explain(readings: [Reading], recipe: Recipe, verdict: Verdict) -> List<Finding> {
-  melt = explain_phase(readings, "melt", recipe.melt, verdict.melt)
+pub fn explain(batch: Batch, recipe: Recipe, verdict: Verdict) -> List<Finding> {
+  readings = batch.readings
+  melt = explain_phase(batch, "melt", recipe.melt, recipe.max_gap, none, verdict.melt)
   cool = if verdict.melt is none {
     not_reached("cool", "melt")
   } else {
-    explain_phase(readings, "cool", recipe.cool, verdict.cool)
+    explain_phase(batch, "cool", recipe.cool, recipe.max_gap, verdict.melt, verdict.cool)
   }
 
   cooled = verdict.cool
     else return [melt, cool, not_reached("warm", "cool"), not_reached("ceiling", "cool")]
-  warm = explain_phase(readings, "warm", recipe.warm, verdict.warm)
+  warm = explain_phase(batch, "warm", recipe.warm, recipe.max_gap, cooled, verdict.warm)
   var findings: List<Finding> = [melt, cool, warm]
   if not verdict.too_hot.is_empty() {
     findings.push(explain_too_hot(readings, recipe.ceiling, verdict.too_hot))
@@ -43,15 +47,97 @@ fn not_reached(subject: Str, needed: Str) -> Finding {
   Finding { subject, status: :not_reached, summary: "counts only after a complete {needed} hold" }
 }
 
-fn explain_phase(readings: [Reading], subject: Str, phase: Phase, hold: Span?) -> Finding {
+fn explain_phase(
+  batch: Batch,
+  subject: Str,
+  phase: Phase,
+  max_gap: Duration,
+  previous_hold: Span?,
+  hold: Span?,
+) -> Finding {
+  readings = batch.readings
   goal = "held at {degrees(phase.low)} to {degrees(phase.high)} for {length(phase.hold)}"
-  span = hold
-    else return Finding { subject, status: :failed, summary: "never {goal} without a break" }
-  citations: List<Citation> = [
-    Citation { reading: readings[span.first], note: "hold begins" },
-    Citation { reading: readings[span.last], note: "hold is complete" },
-  ]
-  Finding { subject, status: :met, summary: goal, citations }
+  if hold is some(span) {
+    begins = Citation { reading: readings[span.first], note: "hold begins" }
+    ends = Citation { reading: readings[span.last], note: "hold is complete" }
+    return Finding { subject, status: :met, summary: goal, citations: [begins, ends] }
+  }
+
+  var citations = List<Citation>(), summary = "never {goal} without a break", start = 0
+  if previous_hold is some(previous) {
+    start = previous.last + 1
+    if first_hold(batch, phase, max_gap, 0) is some(early) {
+      summary = "{goal}, but out of order"
+      note = "too early: the previous hold is only complete at line {readings[previous.last].line}"
+      citations.push(Citation { reading: readings[early.first], note })
+    }
+  }
+
+  citations.append(cite_near_misses(readings, phase, max_gap, start))
+  Finding { subject, status: :failed, summary, citations }
+}
+
+// Shows how near the readings from position `start` on came to a hold that they never completed.
+fn cite_near_misses(
+  readings: [Reading],
+  phase: Phase,
+  max_gap: Duration,
+  start: Size,
+) -> List<Citation> {
+  found = stretches(readings, phase, max_gap, start)
+  if found.is_empty() { return [cite_closest(readings, phase, start)] }
+
+  longest = found.sorted_by(stretch => -stretch.duration(readings))
+  longest.first_items(max_stretches_cited).sorted_by(stretch => stretch.first).flat_map(stretch => {
+    place = found.count(other => other.first <= stretch.first)
+    cite_stretch(readings, phase, max_gap, stretch, "stretch {place} of {found.size}")
+  })
+}
+
+fn cite_closest(readings: [Reading], phase: Phase, start: Size) -> Citation {
+  closest = readings[start..].min_by(reading => distance_from_band(phase, reading.temperature))
+    else return Citation { reading: readings[start - 1], note: "the batch's readings end here" }
+  Citation { reading: closest, note: "closest reading, still {side_of_band(phase, closest)}" }
+}
+
+// Cites a stretch that was too short, and whatever cut it off.
+fn cite_stretch(
+  readings: [Reading],
+  phase: Phase,
+  max_gap: Duration,
+  stretch: Span,
+  label: Str,
+) -> List<Citation> {
+  lasted = stretch.duration(readings)
+  last = readings[stretch.last]
+  var citations = List<Citation>()
+  if stretch.first < stretch.last {
+    citations.push(Citation { reading: readings[stretch.first], note: "{label} begins" })
+  }
+
+  var note = "{label} lasts {length(lasted)}, which is {length(phase.hold - lasted)} short"
+  if stretch.last == readings.size - 1 { note.add(", and the readings end") }
+  citations.push(Citation { reading: last, note })
+  if readings.get(stretch.last + 1) is some(next) {
+    citations.push(
+      if has_gap_after(readings, stretch.last, max_gap) {
+        cite_gap(last, next, max_gap)
+      } else {
+        Citation { reading: next, note: side_of_band(phase, next) }
+      }
+    )
+  }
+
+  citations
+}
+
+// The result is wider than a Temperature, since a log may hold any of them.
+fn distance_from_band(phase: Phase, temperature: Temperature) -> i128 {
+  max(i128(phase.low.units) - temperature.units, i128(temperature.units) - phase.high.units)
+}
+
+fn side_of_band(phase: Phase, outside: Reading) -> Text {
+  if outside.temperature > phase.high { "above the band" } else { "below the band" }
 }
 
 fn explain_under_ceiling(watched: [Reading], ceiling: Temperature) -> Finding {
@@ -80,15 +166,16 @@ fn explain_gaps(readings: [Reading], recipe: Recipe, gaps: [Size]) -> Finding {
   Finding {
     subject: "ceiling",
     status: :failed,
-    summary: "could have gone above {degrees(recipe.ceiling)} in a gap of over {length(recipe.max_gap)}",
-    citations: gaps.map(before => cite_gap(readings[before], readings[before + 1])),
+    summary: "could have gone above {degrees(recipe.ceiling)} during a long gap",
+    citations: gaps.map(before => cite_gap(readings[before], readings[before + 1], recipe.max_gap)),
   }
 }
 
-fn cite_gap(before: Reading, after: Reading) -> Citation {
+fn cite_gap(before: Reading, after: Reading, max_gap: Duration) -> Citation {
+  gap = length(after.at - before.at)
   Citation {
     reading: after,
-    note: "after a gap of {length(after.at - before.at)} since line {before.line}",
+    note: "gap of {gap} since line {before.line} (max-gap is {length(max_gap)})",
   }
 }
 

@@ -58,3 +58,20 @@ pub fn first_hold(batch: Batch, phase: Phase, max_gap: Duration, start: Size) ->
 
   none
 }
+
+// Lists the unbroken stretches inside the band from position `start` on, however short.
+pub fn stretches(readings: [Reading], phase: Phase, max_gap: Duration, start: Size) -> List<Span> {
+  var found = List<Span>()
+  for i in start..readings.size {
+    if not phase.is_in_band(readings[i].temperature) { continue }
+    if edit found.last() is some(stretch)
+        and stretch.last + 1 == i
+        and not has_gap_after(readings, stretch.last, max_gap) {
+      stretch.last = i
+    } else {
+      found.push(Span { first: i, last: i })
+    }
+  }
+
+  found
+}

@@ -9,7 +9,7 @@ import ./verdicts { Verdict }
 pub fn batch_section(batch: Batch, recipe: Recipe, verdict: Verdict) -> Text {
   word = if verdict.passed() { "PASS" } else { "FAIL" }
   var section = "{word}  {printf.replace_control_chars(batch.name)}\n"
-  for finding in explain(batch.readings, recipe, verdict) {
+  for finding in explain(batch, recipe, verdict) {
     section.add(
       "  {finding.subject.pad_end(8)} {finding.status.label.pad_end(7)} {finding.summary}\n"
     )

@@ -30,8 +30,61 @@ test "every overheating and every long gap after the cooling hold is cited" {
     "  ceiling  FAILED  above 32.5 after the cool hold, which melts the seed crystals",
     "      line 9   420s  35    highest of 3 too hot, from line 8 to line 10",
     "      line 13  660s  32.6  too hot",
-    "  ceiling  FAILED  could have gone above 32.5 in a gap of over 1m30s",
-    "      line 14  840s  31  after a gap of 3m since line 13",
+    "  ceiling  FAILED  could have gone above 32.5 during a long gap",
+    "      line 14  840s  31  gap of 3m since line 13 (max-gap is 1m30s)",
+  ]
+}
+
+// Returns the first failed finding and its citations, without their indentation.
+fn failure_of(minutes: Str) -> List<Text> {
+  section = section_of(minutes)
+  var lines = List<Text>()
+  for line in section.lines() {
+    if not lines.is_empty() and not line.starts_with("      ") { break }
+    if not lines.is_empty() or line.contains("FAILED") { lines.push(line.trim()) }
+  }
+
+  lines
+}
+
+test "a missed hold shows its stretches, and what cut each one off" {
+  expect failure_of("46 46 46 27 27 26 28 28 - 27") == [
+    "cool     FAILED  never held at 27 to 28 for 2m without a break",
+    "line 5   180s  27  stretch 1 of 3 begins",
+    "line 6   240s  27  stretch 1 of 3 lasts 1m, which is 1m short",
+    "line 7   300s  26  below the band",
+    "line 8   360s  28  stretch 2 of 3 begins",
+    "line 9   420s  28  stretch 2 of 3 lasts 1m, which is 1m short",
+    "line 10  540s  27  gap of 2m since line 9 (max-gap is 1m30s)",
+    "line 10  540s  27  stretch 3 of 3 lasts 0s, which is 2m short, and the readings end",
+  ]
+}
+
+test "of many stretches, the three longest are shown in the order they happened" {
+  lines = failure_of("46 51 46 46 51 46 51 46 46 51 46 46 51")
+  expect lines
+      .filter(line => line.contains("lasts"))
+      .map(line => "{line.cut_text("stretch ").1 else ""}")
+    == [
+      "2 of 5 lasts 1m, which is 1m short",
+      "4 of 5 lasts 1m, which is 1m short",
+      "5 of 5 lasts 1m, which is 1m short",
+    ]
+}
+
+test "a band that was never reached shows the closest reading after the previous hold" {
+  expect failure_of("27.5 46 46 46 30 28.5 26")[1..]
+    == ["line 7  300s  28.5  closest reading, still above the band"]
+  expect failure_of("-9000000000000 44 9000000000000")[1..]
+    == ["line 3  60s  44  closest reading, still below the band"]
+  expect failure_of("46 46 46")[1..] == ["line 4  120s  46  the batch's readings end here"]
+}
+
+test "a hold that came too early is pointed out" {
+  expect failure_of("46 46 46 31 31 27 27 27 29") == [
+    "warm     FAILED  held at 31 to 32 for 1m, but out of order",
+    "line 5   180s  31  too early: the previous hold is only complete at line 9",
+    "line 10  480s  29  closest reading, still below the band",
   ]
 }
 
