@@ -23,3 +23,24 @@
 6. The report points to the readings responsible, by their lines in my log.
 7. A line that can't be understood is never skipped or guessed at, since it may be the one that
    fails the batch.
+
+## Other rules
+
+- A hold is complete at the first reading that reaches its time, even if the batch stays in the band
+  for longer. The next phase's hold can begin at the following reading, so no reading counts twice.
+- Time in the cool band before the melt hold is complete doesn't count, and doesn't start the ceiling.
+- What happens between holds doesn't matter, apart from the ceiling. Nor does cooling off after the
+  warm hold.
+- Readings with the same time are taken in the log's order, and add no time to a hold.
+- Times with no offset are taken at face value. If the clocks go forward during a batch, that's a
+  long gap, and if they go back, the log is refused once a time is out of order. A batch can't mix
+  times that have an offset with times that don't.
+- Batch names that differ only in case, or in the spaces around them, are the same batch. The report
+  lists batches in the order that they first appear, as they were first spelled.
+- A temperature with more than six decimals is refused, and not rounded.
+- Blank rows in a log are skipped. A log with no readings is refused.
+- A recipe's lines may come in any order, and each only once. It's refused if a band is upside down,
+  max-gap is zero, or the ceiling is below the whole warm band. If the ceiling is inside that band,
+  the ceiling wins. A hold of 0s needs one reading in the band.
+- For a missed hold, the report shows the three longest stretches, or the closest reading if there
+  were none. The phases after it aren't judged.
