@@ -26,5 +26,6 @@ fn citation_row(citation: Citation) -> List<Text> {
 }
 
 pub fn summary(batch_count: Size, failed_count: Size) -> Text {
-  "{batch_count.with_noun("batch", "batches")}: {batch_count - failed_count} passed, {failed_count} failed\n"
+  noun = if batch_count == 1 { "batch" } else { "batches" }
+  "{batch_count} {noun}: {batch_count - failed_count} passed, {failed_count} failed\n"
 }

@@ -106,3 +106,4 @@ test "a batch's name can't forge a line of the report" {
 
 expect summary(1, 0) == "1 batch: 1 passed, 0 failed\n"
 expect summary(5, 2) == "5 batches: 3 passed, 2 failed\n"
+expect summary(3000, 1000) == "3000 batches: 2000 passed, 1000 failed\n"
