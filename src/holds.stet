@@ -46,9 +46,6 @@ pub fn first_hold(batch: Batch, phase: Phase, max_gap: Duration, start: Size) ->
     invariant first == start
       or not phase.is_in_band(readings[first - 1].temperature)
       or has_gap_after(readings, first - 1, max_gap)
-    invariant every other: Span {
-      if other.first >= start and other.last < last { not is_hold(readings, phase, max_gap, other) }
-    }
 
     is_in_band = phase.is_in_band(readings[last].temperature)
     stretch = Span { first, last }

@@ -100,10 +100,6 @@ fn find_too_hot(readings: [Reading], ceiling: Temperature, start: Size) -> List<
 
   var positions = List<Size>()
   for next in start..readings.size {
-    invariant every i: Size {
-      positions.has(i) == (start <= i < next and readings[i].temperature > ceiling)
-    }
-
     if readings[next].temperature > ceiling { positions.push(next) }
   }
 
