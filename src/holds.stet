@@ -13,6 +13,22 @@ pub spec fn is_hold(readings: [Reading], phase: Phase, max_gap: Duration, span: 
     and (every i in span.first..span.last { readings[i + 1].at - readings[i].at <= max_gap })
 }
 
+// Of the holds from position `start` on, none is complete before this one, and none begins before
+// it. That leaves only one span that a report could cite.
+pub spec fn is_first_hold(
+  readings: [Reading],
+  phase: Phase,
+  max_gap: Duration,
+  start: Int,
+  hold: Span,
+) -> Bool {
+  hold.first >= start and is_hold(readings, phase, max_gap, hold) and every other: Span {
+    if other.first >= start and is_hold(readings, phase, max_gap, other) {
+      hold.first <= other.first and hold.last <= other.last
+    }
+  }
+}
+
 pub fn has_gap_after(readings: [Reading], index: Size, max_gap: Duration) -> Bool {
   index < readings.size - 1 and readings[index + 1].at - readings[index].at > max_gap
 }
@@ -24,13 +40,10 @@ pub fn Span.duration(self, readings: [Reading]) -> Duration {
 // Returns the first hold to be completed by the readings from position `start` on. It ends at the
 // reading that completes it, even if the batch stays in the band for longer.
 pub fn first_hold(batch: Batch, phase: Phase, max_gap: Duration, start: Size) -> Span? {
-  claim if result is some(hold) {
-    hold.first >= start and is_hold(batch.readings, phase, max_gap, hold)
-  }
-
+  claim if result is some(hold) { is_first_hold(batch.readings, phase, max_gap, start, hold) }
   claim every other: Span {
     if other.first >= start and is_hold(batch.readings, phase, max_gap, other) {
-      result is some(hold) and hold.last <= other.last
+      result is not none
     }
   }
 

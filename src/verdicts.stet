@@ -1,6 +1,6 @@
 // Passes or fails a batch, and keeps the evidence.
 import ./batches { Batch, Reading }
-import ./holds { Span, first_hold, has_gap_after, is_hold }
+import ./holds { Span, first_hold, has_gap_after, is_first_hold, is_hold }
 import ./recipes { Recipe, Temperature }
 
 // Each hold is the first to be completed after the one before it, and is none if that one is.
@@ -35,6 +35,10 @@ spec fn stays_under_ceiling(readings: [Reading], recipe: Recipe, start: Int) -> 
     and (every i in start..readings.size - 1 {
       readings[i + 1].at - readings[i].at <= recipe.max_gap
     })
+}
+
+spec fn is_increasing(positions: [Size]) -> Bool {
+  every i in 1..positions.size { positions[i - 1] < positions[i] }
 }
 
 // Taking the earliest hold for each phase leaves the most room for the next, and starts the ceiling
@@ -82,6 +86,45 @@ pub fn judge(batch: Batch, recipe: Recipe) -> Verdict {
         and readings[i].temperature > recipe.ceiling)
   }
 
+  // The same goes for long gaps.
+  claim every i: Size {
+    result.gaps.has(i)
+      == (result.cool is some(cool)
+        and cool.last <= i < readings.size - 1
+        and readings[i + 1].at - readings[i].at > recipe.max_gap)
+  }
+
+  // Each is blamed once, in the order that it happened.
+  claim is_increasing(result.too_hot) and is_increasing(result.gaps)
+
+  // Whether or not the batch passes, each hold that's named is the first after the one before it.
+  claim if result.melt is some(melt) {
+    is_first_hold(readings, recipe.melt, recipe.max_gap, 0, melt)
+  }
+
+  claim if result.cool is some(cool) {
+    result.melt is some(melt)
+      and is_first_hold(readings, recipe.cool, recipe.max_gap, melt.last + 1, cool)
+  }
+
+  claim if result.warm is some(warm) {
+    result.cool is some(cool)
+      and is_first_hold(readings, recipe.warm, recipe.max_gap, cool.last + 1, warm)
+  }
+
+  // A phase is missed only if it has no hold, whichever holds are chosen for the phases before it.
+  claim every melt: Span {
+    if is_hold(readings, recipe.melt, recipe.max_gap, melt) { result.melt is not none }
+  }
+
+  claim every melt: Span, cool: Span {
+    if is_seeded(readings, recipe, melt, cool) { result.cool is not none }
+  }
+
+  claim every melt: Span, cool: Span, warm: Span {
+    if has_holds(readings, recipe, melt, cool, warm) { result.warm is not none }
+  }
+
   melt = first_hold(batch, recipe.melt, recipe.max_gap, 0) else return Verdict {}
   cool = first_hold(batch, recipe.cool, recipe.max_gap, melt.last + 1) else return Verdict { melt }
   Verdict {
@@ -98,6 +141,8 @@ fn find_too_hot(readings: [Reading], ceiling: Temperature, start: Size) -> List<
     result.has(i) == (start <= i < readings.size and readings[i].temperature > ceiling)
   }
 
+  claim is_increasing(result)
+
   var positions = List<Size>()
   for next in start..readings.size {
     if readings[next].temperature > ceiling { positions.push(next) }
@@ -110,6 +155,8 @@ fn find_gaps(readings: [Reading], max_gap: Duration, start: Size) -> List<Size> 
   claim every i: Size {
     result.has(i) == (start <= i and has_gap_after(readings, i, max_gap))
   }
+
+  claim is_increasing(result)
 
   var positions = List<Size>()
   for next in start..readings.size {
