@@ -5,12 +5,25 @@ import ./recipes { Phase }
 // Consecutive readings of a batch, by position. It includes both ends.
 pub data Span { first: Size, last: Size }
 
-// The rule for a hold. Only claims use it, and it shares no helper with the code that it judges.
-pub spec fn is_hold(readings: [Reading], phase: Phase, max_gap: Duration, span: Span) -> Bool {
+// The span's readings are all inside the band, with no long gap between them. Like the rules below,
+// it's only for claims, and shares no helper with the code that it judges.
+pub spec fn is_unbroken(readings: [Reading], phase: Phase, max_gap: Duration, span: Span) -> Bool {
   span.first <= span.last < readings.size
-    and readings[span.last].at - readings[span.first].at >= phase.hold
     and (every i in span.first..=span.last { phase.low <= readings[i].temperature <= phase.high })
     and (every i in span.first..span.last { readings[i + 1].at - readings[i].at <= max_gap })
+}
+
+pub spec fn is_hold(readings: [Reading], phase: Phase, max_gap: Duration, span: Span) -> Bool {
+  is_unbroken(readings, phase, max_gap, span)
+    and readings[span.last].at - readings[span.first].at >= phase.hold
+}
+
+// No unbroken stretch has both reading `i` and the next one.
+pub spec fn breaks_after(readings: [Reading], phase: Phase, max_gap: Duration, i: Int) -> Bool {
+  not (0 <= i < readings.size - 1
+    and phase.low <= readings[i].temperature <= phase.high
+    and phase.low <= readings[i + 1].temperature <= phase.high
+    and readings[i + 1].at - readings[i].at <= max_gap)
 }
 
 // Of the holds from position `start` on, none is complete before this one, and none begins before
@@ -71,8 +84,44 @@ pub fn first_hold(batch: Batch, phase: Phase, max_gap: Duration, start: Size) ->
 
 // Lists the unbroken stretches inside the band from position `start` on, however short.
 pub fn stretches(readings: [Reading], phase: Phase, max_gap: Duration, start: Size) -> List<Span> {
+  // Each stretch is unbroken, and can't be made longer at either end.
+  claim every stretch in result {
+    stretch.first >= start
+      and is_unbroken(readings, phase, max_gap, stretch)
+      and (stretch.first == start or breaks_after(readings, phase, max_gap, stretch.first - 1))
+      and breaks_after(readings, phase, max_gap, stretch.last)
+  }
+
+  // They're in order, so none is listed twice, and no reading inside the band is left out.
+  claim every k in 1..result.size { result[k - 1].last < result[k].first }
+  claim every i in start..readings.size {
+    if phase.low <= readings[i].temperature <= phase.high {
+      any stretch in result { stretch.first <= i <= stretch.last }
+    }
+  }
+
   var found = List<Span>()
   for i in start..readings.size {
+    invariant every stretch in found {
+      start <= stretch.first
+        and stretch.last < i
+        and is_unbroken(readings, phase, max_gap, stretch)
+        and (stretch.first == start or breaks_after(readings, phase, max_gap, stretch.first - 1))
+        and (stretch.last == i - 1 or breaks_after(readings, phase, max_gap, stretch.last))
+    }
+
+    invariant every k in 1..found.size { found[k - 1].last < found[k].first }
+    invariant every k in 0..found.size - 1 { found[k].last < i - 1 }
+    invariant if i > start and phase.is_in_band(readings[i - 1].temperature) {
+      found.size > 0 and found[found.size - 1].last == i - 1
+    }
+
+    invariant every j in start..i {
+      if phase.is_in_band(readings[j].temperature) {
+        any stretch in found { stretch.first <= j <= stretch.last }
+      }
+    }
+
     if not phase.is_in_band(readings[i].temperature) { continue }
     if edit found.last() is some(stretch)
         and stretch.last + 1 == i
