@@ -3,7 +3,7 @@ import time
 import ./batches { Batch, Reading }
 import ./holds { Span, first_hold, has_gap_after, stretches }
 import ./recipes { Phase, Recipe, Temperature }
-import ./verdicts { Verdict }
+import ./verdicts { Verdict, judge }
 
 // A thermometer that hovers at the edge of a band can make hundreds of short stretches.
 const max_stretches_cited = 3
@@ -18,7 +18,65 @@ pub data Finding { subject: Text, status: Status, summary: Text, citations: List
 
 pub data Citation { reading: Reading, note: Text }
 
+// The finding for a phase says whether it has a hold, and cites that hold's two ends.
+spec fn shows_phase(finding: Finding, readings: [Reading], is_reached: Bool, hold: Span?) -> Bool {
+  if not is_reached { return finding.status == :not_reached }
+  span = hold else return finding.status == :failed
+  finding.status == :met
+    and span.first < readings.size
+    and span.last < readings.size
+    and finding.citations.size == 2
+    and finding.citations[0].reading == readings[span.first]
+    and finding.citations[1].reading == readings[span.last]
+}
+
+// The finding cites some of these readings, and nothing else.
+spec fn shows_too_hot(finding: Finding, readings: [Reading], too_hot: [Size]) -> Bool {
+  finding.status == :failed
+    and (too_hot.size == 0 or finding.citations.size > 0)
+    and every citation in finding.citations {
+      any i in too_hot { i < readings.size and citation.reading == readings[i] }
+    }
+}
+
+// The finding cites the reading that ends each of these gaps, and nothing else.
+spec fn shows_gaps(finding: Finding, readings: [Reading], gaps: [Size]) -> Bool {
+  finding.status == :failed and finding.citations.size == gaps.size and every k, before in gaps {
+    before + 1 < readings.size and finding.citations[k].reading == readings[before + 1]
+  }
+}
+
 pub fn explain(batch: Batch, recipe: Recipe, verdict: Verdict) -> List<Finding> {
+  claim result.size >= 4
+    and result[0].subject == "melt"
+    and result[1].subject == "cool"
+    and result[2].subject == "warm"
+    and shows_phase(result[0], batch.readings, true, verdict.melt)
+    and shows_phase(result[1], batch.readings, verdict.melt is not none, verdict.cool)
+    and shows_phase(result[2], batch.readings, verdict.cool is not none, verdict.warm)
+
+  claim if verdict.cool is not none and verdict.too_hot.size > 0 {
+    shows_too_hot(result[3], batch.readings, verdict.too_hot)
+  }
+
+  claim if verdict.cool is not none and verdict.gaps.size > 0 {
+    shows_gaps(result[result.size - 1], batch.readings, verdict.gaps)
+  }
+
+  // A pass shows nothing but "ok". A failure always shows a finding that failed, and that finding
+  // always has a reading to point to.
+  claim if verdict == judge(batch, recipe) {
+    if verdict.passed() {
+      every finding in result { finding.status == :met }
+    } else {
+      any finding in result { finding.status == :failed }
+    }
+  }
+
+  claim every finding in result {
+    if finding.status == :failed { finding.citations.size > 0 }
+  }
+
   readings = batch.readings
   melt = explain_phase(batch, "melt", recipe.melt, recipe.max_gap, none, verdict.melt)
   cool = if verdict.melt is none {
@@ -84,6 +142,8 @@ fn cite_near_misses(
   max_gap: Duration,
   start: Size,
 ) -> List<Citation> {
+  claim result.size > 0
+
   found = stretches(readings, phase, max_gap, start)
   if found.is_empty() { return [cite_closest(readings, phase, start)] }
 
@@ -108,6 +168,8 @@ fn cite_stretch(
   stretch: Span,
   label: Str,
 ) -> List<Citation> {
+  claim result.size > 0
+
   lasted = stretch.duration(readings)
   last = readings[stretch.last]
   var citations = List<Citation>()
@@ -151,6 +213,8 @@ fn explain_under_ceiling(watched: [Reading], ceiling: Temperature) -> Finding {
 
 // A logger may take hundreds of readings in one overheating, so each run of them is cited once.
 fn explain_too_hot(readings: [Reading], ceiling: Temperature, too_hot: [Size]) -> Finding {
+  claim shows_too_hot(result, readings, too_hot)
+
   citations = consecutive_runs(too_hot).map(run => {
     hot = readings[run.first..=run.last]
     lines = "from line {readings[run.first].line} to line {readings[run.last].line}"
@@ -180,8 +244,25 @@ fn cite_gap(before: Reading, after: Reading, max_gap: Duration) -> Citation {
 }
 
 fn consecutive_runs(positions: [Size]) -> List<Span> {
+  // The runs cover the positions, and nothing else.
+  claim every run in result {
+    run.first <= run.last and every i in run.first..=run.last { positions.has(i) }
+  }
+
+  claim every position in positions {
+    any run in result { run.first <= position <= run.last }
+  }
+
   var runs = List<Span>()
-  for position in positions {
+  for done, position in positions {
+    invariant every run in runs {
+      run.first <= run.last and every i in run.first..=run.last { positions.has(i) }
+    }
+
+    invariant every k in 0..done {
+      any run in runs { run.first <= positions[k] <= run.last }
+    }
+
     if edit runs.last() is some(run) and run.last + 1 == position {
       run.last = position
     } else {
