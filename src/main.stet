@@ -43,6 +43,15 @@ fn load<T: Owned>(name: Str, path: Path?, parse: fn(Str) -> T fails InputError) 
 }
 
 fn print_report(batches: [Batch], recipe: Recipe) -> Outcome {
+  // A script that looks only at the exit code never misses a batch that failed.
+  claim if succeeds {
+    if every batch in batches { verdicts.judge(batch, recipe).passed() } {
+      result == :all_passed
+    } else {
+      result == :some_failed
+    }
+  }
+
   var failed_count = 0
   io.with_stdout(add => {
     for batch in batches {
