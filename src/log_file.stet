@@ -7,13 +7,27 @@ import time
 import unicode
 import ./batches { Batch, Reading }
 import ./input { InputError, read_temperature }
+import ./recipes { Temperature }
 
 data Columns { batch: Size, time: Size, temperature: Size }
 
 // A time with no UTC offset is kept as if it were UTC, since only differences matter.
 data Timestamp { at: Moment, has_offset: Bool }
 
+// What one row says. Rows with the same key belong to the same batch.
+data Entry { name: Text, key: Text, reading: Reading, has_offset: Bool }
+
 data OpenBatch { batch: Batch, has_offsets: Bool }
+
+spec fn is_read_from(entry: Entry, cells: [Text], columns: Columns) -> Bool {
+  max(columns.batch, max(columns.time, columns.temperature)) < cells.size
+    and entry.name == unicode.trim(cells[columns.batch])
+    and entry.key == unicode.name_key(entry.name)
+    and entry.reading.time_text == cells[columns.time].trim()
+    and parse_timestamp(entry.reading.time_text) is some(timestamp)
+    and entry.reading.at == timestamp.at
+    and Temperature.read(cells[columns.temperature].trim()) == entry.reading.temperature
+}
 
 // Returns the batches in the order in which they first appear.
 pub fn parse(text: Str) -> List<Batch> {
@@ -41,7 +55,7 @@ fn read_batches(text: Str) -> List<Batch> {
   while reader.next() {
     // A spreadsheet saves an empty row as a line of commas.
     if reader.row.all(cell => cell.is_blank()) { continue }
-    add_row(edit by_name, reader.row, columns, reader.line)
+    add_entry(edit by_name, read_entry(reader.row, columns, reader.line))
   }
 
   var batches = List<Batch>()
@@ -55,27 +69,56 @@ fn find_column(names: [Text], name: Str) -> Size {
   }
 }
 
-fn add_row(edit by_name: Map<Text, OpenBatch>, row: [Text], columns: Columns, line: Size) {
-  name = unicode.trim(row[columns.batch])
+fn read_entry(cells: [Text], columns: Columns, line: Size) -> Entry {
+  claim if succeeds {
+    result.reading.line == line and is_read_from(result, cells, columns)
+  }
+
+  name = unicode.trim(cells[columns.batch])
   if name.is_empty() {
     fail InputError { line, message: "this reading has no batch name" }
   }
 
-  time_text = row[columns.time].trim()
+  time_text = cells[columns.time].trim()
   timestamp = parse_timestamp(time_text) else fail InputError {
     line,
     message: "\"{time_text}\" isn't a date and time: write one such as 2027-01-06 09:30:00",
   }
 
-  temperature = read_temperature(row[columns.temperature].trim(), line)
-  reading = Reading { line, at: timestamp.at, time_text, temperature }
+  temperature = read_temperature(cells[columns.temperature].trim(), line)
+  Entry {
+    name,
+    // If "Dark" and "dark" were two batches, a slip in typing could hide a reading from its batch.
+    key: unicode.name_key(name),
+    reading: Reading { line, at: timestamp.at, time_text, temperature },
+    has_offset: timestamp.has_offset,
+  }
+}
 
-  // If "Dark" and "dark" were two batches, a slip in typing could hide a reading from its batch.
-  key = unicode.name_key(name)
-  if edit by_name.get(key) is some(open) {
-    open.add(reading, timestamp.has_offset)
+fn add_entry(edit by_name: Map<Text, OpenBatch>, take entry: Entry) {
+  spec key = old entry.key
+  spec reading = old entry.reading
+  claim if succeeds {
+    by_name.get(key) is some(open)
+      and if (old by_name).get(key) is some(earlier) {
+        open.batch.name == earlier.batch.name
+          and open.batch.readings == earlier.batch.readings + [reading]
+      } else {
+        open.batch.name == old entry.name and open.batch.readings == [reading]
+      }
+  }
+
+  claim every other: Text {
+    other == key or by_name.get(other) == (old by_name).get(other)
+  }
+
+  if edit by_name.get(entry.key) is some(open) {
+    open.add(entry.reading, entry.has_offset)
   } else {
-    by_name[key] = OpenBatch { batch: Batch(name, reading), has_offsets: timestamp.has_offset }
+    by_name[entry.key] = OpenBatch {
+      batch: Batch(entry.name, entry.reading),
+      has_offsets: entry.has_offset,
+    }
   }
 }
 
