@@ -9,6 +9,8 @@ import ./batches { Batch, Reading }
 import ./input { InputError, read_temperature }
 import ./recipes { Temperature }
 
+part log_rules
+
 data Columns { batch: Size, time: Size, temperature: Size }
 
 // A time with no UTC offset is kept as if it were UTC, since only differences matter.
@@ -19,20 +21,13 @@ data Entry { name: Text, key: Text, reading: Reading, has_offset: Bool }
 
 data OpenBatch { batch: Batch, has_offsets: Bool }
 
-spec fn is_read_from(entry: Entry, cells: [Text], columns: Columns) -> Bool {
-  max(columns.batch, max(columns.time, columns.temperature)) < cells.size
-    and entry.name == unicode.trim(cells[columns.batch])
-    and entry.key == unicode.name_key(entry.name)
-    and entry.reading.time_text == cells[columns.time].trim()
-    and parse_timestamp(entry.reading.time_text) is some(timestamp)
-    and entry.reading.at == timestamp.at
-    and Temperature.read(cells[columns.temperature].trim()) == entry.reading.temperature
-}
-
 // Returns the batches in the order in which they first appear.
 pub fn parse(text: Str) -> List<Batch> {
   // An empty log has no batch that fails, so it would look like a success.
   claim if succeeds { result.size > 0 }
+
+  // No row is lost, repeated, altered or given to another batch.
+  claim if succeeds { has_every_row(result, text) }
 
   batches = read_batches(text) catch csv.ParseError(e) {
     fail InputError { line: e.line, message: "{e.kind.message()}" }
@@ -43,7 +38,10 @@ pub fn parse(text: Str) -> List<Batch> {
 }
 
 fn read_batches(text: Str) -> List<Batch> {
+  claim if succeeds { has_every_row(result, text) }
+
   var reader = csv.named_reader(text, ',')
+  spec header = reader.names
   reader.rename_columns(name => name.trim().lower_ascii())
   columns = Columns {
     batch: find_column(reader.names, "batch"),
@@ -51,12 +49,55 @@ fn read_batches(text: Str) -> List<Batch> {
     temperature: find_column(reader.names, "temperature"),
   }
 
+  spec whole = csv.table_of(csv.without_bom(text, true), ',')
+  spec table = csv.table_of(reader.remaining(), ',')
+  prove whole.size == table.size + 1 and table == whole[1..]
+  prove csv.has_same_cells([header], [whole[0]])
+  prove is_named(header, columns.batch, "batch")
+  prove is_named(header, columns.time, "time")
+  prove is_named(header, columns.temperature, "temperature")
+  spec var rows = List<Row>()
   var by_name = Map<Text, OpenBatch>()
   while reader.next() {
+    invariant reader.separator_byte() == ',' and not reader.is_exact()
+    invariant rows.size <= table.size
+      and csv.table_of(reader.remaining(), ',') == table[rows.size..]
+    invariant every k, row in rows { csv.has_same_cells([row.cells], [table[k]]) }
+    invariant every row in rows { is_read(row, columns) }
+    invariant every key: Text {
+      readings_for(rows, key)
+        == if by_name.get(key) is some(open) { open.batch.readings } else { [] }
+    }
+
+    invariant every row in rows {
+      if row.entry is some(entry) { by_name.has(entry.key) }
+    }
+
+    invariant every key, open in by_name { unicode.name_key(open.batch.name) == key }
+
     // A spreadsheet saves an empty row as a line of commas.
-    if reader.row.all(cell => cell.is_blank()) { continue }
-    add_entry(edit by_name, read_entry(reader.row, columns, reader.line))
+    if reader.row.all(cell => cell.is_blank()) {
+      spec rows = rows + [Row { cells: reader.row, entry: none }]
+      continue
+    }
+
+    entry = read_entry(reader.row, columns, reader.line)
+    spec rows = rows + [Row { cells: reader.row, entry }]
+    add_entry(edit by_name, entry)
   }
+
+  prove rows.size == table.size
+  spec sheet = Sheet { header: Header { names: header, columns }, rows }
+  prove is_sheet_of(sheet, text)
+
+  batches = into_batches(by_name)
+  prove are_batches_of(batches, sheet.rows)
+  batches
+}
+
+fn into_batches(take by_name: Map<Text, OpenBatch>) -> List<Batch> {
+  spec entries = (old by_name).entry_list()
+  claim result.size == entries.size and every i, batch in result { batch == entries[i].value.batch }
 
   var batches = List<Batch>()
   for _, open in take by_name { batches.push(open.batch) }
