@@ -17,7 +17,7 @@ data Columns { batch: Size, time: Size, temperature: Size }
 data Timestamp { at: Moment, has_offset: Bool }
 
 // What one row says. Rows with the same key belong to the same batch.
-data Entry { name: Text, key: Text, reading: Reading, has_offset: Bool }
+data Entry { name: Str, key: Text, reading: Reading, has_offset: Bool }
 
 data OpenBatch { batch: Batch, has_offsets: Bool }
 
