@@ -37,6 +37,7 @@
   times that have an offset with times that don't.
 - Batch names that differ only in case, or in the spaces around them, are the same batch. The report
   lists batches in the order that they first appear, as they were first spelled.
+- Times are kept to the microsecond, and any finer digits are dropped.
 - A temperature with more than six decimals is refused, and not rounded.
 - Blank rows in a log are skipped. A log with no readings is refused.
 - A recipe's lines may come in any order, and each only once. It's refused if a band is upside down,

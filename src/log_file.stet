@@ -179,6 +179,12 @@ fn OpenBatch.add(edit self, take reading: Reading, has_offset: Bool) {
 
 fn parse_timestamp(text: Str) -> Timestamp? {
   if time.parse(text) is some(at) { return Timestamp { at, has_offset: true } }
+
+  // A TimeOfDay keeps only milliseconds, which could turn a long gap into one that's allowed.
+  if text.has('.') {
+    return Timestamp { at: try time.parse("{text}Z"), has_offset: false }
+  }
+
   (date_text, clock_text) = text.cut(if text.has('T') { 'T' } else { ' ' })
   date = try time.Date.parse(date_text)
   clock = try time.TimeOfDay.parse(try clock_text)

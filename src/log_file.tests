@@ -40,6 +40,16 @@ test "times may cross midnight, tie, have fractions or change their offset" {
   expect two_readings("2027-10-31T02:59:30+02:00", "2027-10-31 02:00:00+01:00") == "a 2:0:1 3:30:2"
 }
 
+test "a time keeps its microseconds, whether or not it has an offset" {
+  zone = each("", "Z", "+01:00")
+  expect two_readings("2027-01-06 09:00:00{zone}", "2027-01-06 09:01:30.0009{zone}")
+    == "a 2:0:1 3:90.0009:2"
+  expect two_readings("2027-01-06T09:00:00{zone}", "2027-01-06T09:00:01.000001999{zone}")
+    == "a 2:0:1 3:1.000001:2"
+  expect two_readings("2027-01-06 09:00:00.000900{zone}", "2027-01-06 09:00:00.000100{zone}")
+    == "line 3: this reading is earlier than the batch's previous one, on line 2"
+}
+
 test "times that can't be put in order are refused" {
   expect two_readings("2027-10-31 02:59:30", "2027-10-31 02:00:00")
     == "line 3: this reading is earlier than the batch's previous one, on line 2"
