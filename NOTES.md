@@ -9,6 +9,9 @@
 - **Can a batch be melted again and tempered a second time?** Not under the same name. The spec says
   that a reading above the ceiling fails the batch "even if everything afterward looks perfect", so
   a second try has to be logged as a new batch.
+- **Should a log be refused when a quoted note seems to contain a reading?** Here it is. Two ditto
+  marks (`"`) in a column of notes are valid CSV for one long cell, which would hide a reading that
+  could fail the batch. The cost is that a real note of several lines that quotes a row is refused.
 
 ## Rules that must always hold
 
@@ -39,7 +42,10 @@
   lists batches in the order that they first appear, as they were first spelled.
 - Times are kept to the microsecond, and any finer digits are dropped.
 - A temperature with more than six decimals is refused, and not rounded.
-- Blank rows in a log are skipped. A log with no readings is refused.
+- An empty line in a log is skipped, and so is a row whose cells are all blank. A line with too few
+  or too many cells is refused, even if it has only spaces. So is a log with no readings.
+- A quoted cell may span lines, unless it looks as if it has swallowed a row: it has a row's worth
+  of commas, and a date and time between commas or line breaks. Then the log is refused.
 - A recipe's lines may come in any order, and each only once. It's refused if a band is upside down,
   max-gap is zero, or the ceiling is below the whole warm band. If the ceiling is inside that band,
   the ceiling wins. A hold of 0s needs one reading in the band.

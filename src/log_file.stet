@@ -11,6 +11,8 @@ import ./recipes { Temperature }
 
 part log_rules
 
+const cell_ends = ascii_set(",\n")
+
 data Columns { batch: Size, time: Size, temperature: Size }
 
 // A time with no UTC offset is kept as if it were UTC, since only differences matter.
@@ -41,6 +43,7 @@ fn read_batches(text: Str) -> List<Batch> {
   claim if succeeds { has_every_row(result, text) }
 
   var reader = csv.named_reader(text, ',')
+  refuse_hidden_rows(reader.names, reader.line)
   spec header = reader.names
   reader.rename_columns(name => name.trim().lower_ascii())
   columns = Columns {
@@ -81,6 +84,7 @@ fn read_batches(text: Str) -> List<Batch> {
       continue
     }
 
+    refuse_hidden_rows(reader.row, reader.line)
     entry = read_entry(reader.row, columns, reader.line)
     spec rows = rows + [Row { cells: reader.row, entry }]
     add_entry(edit by_name, entry)
@@ -107,6 +111,21 @@ fn into_batches(take by_name: Map<Text, OpenBatch>) -> List<Batch> {
 fn find_column(names: [Text], name: Str) -> Size {
   names.find_where(other => other == name) else fail InputError {
     message: "the log has no {name} column: begin it with the line batch,time,temperature",
+  }
+}
+
+// Two stray quotes in a column, such as ditto marks, make one cell of everything between them.
+// That's valid CSV, but the cell has swallowed a row, with its line break, its commas and its time.
+fn refuse_hidden_rows(cells: [Text], line: Size) {
+  for cell in cells {
+    if cell.has('\n')
+        and cell.count(",") >= cells.size - 1
+        and cell.split_in(cell_ends).any(part => parse_timestamp(part.trim()) is not none) {
+      fail InputError {
+        line,
+        message: "a quote here isn't closed until a later line, and hides a reading",
+      }
+    }
   }
 }
 

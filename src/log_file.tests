@@ -33,6 +33,28 @@ test "a spreadsheet's export is read, and its lines keep their numbers" {
   expect outline(text) == "a 2:0:46 6:60:47"
 }
 
+test "a pair of ditto marks can't hide a reading inside a note" {
+  text = each(
+    "batch,time,temperature,note\na,2027-01-06 09:00,31,\"\na,2027-01-06 09:01,99,\"\n",
+    "note,batch,time,temperature\r\n\",a,2027-01-06 09:00,99\r\n\",a,2027-01-06 09:01,31\r\n",
+    "batch,note,temperature,time\na,\",99,2027-01-06 09:00\na,\",31,2027-01-06 09:01\n",
+    "batch,time,temperature\n\",2027-01-06 09:00,99\n\",2027-01-06 09:01,31\n",
+    "\nbatch,time,temperature,\"\na,2027-01-06 09:00,99,\"\na,2027-01-06 09:01,31,\n",
+  )
+
+  expect outline(text)
+    == "line 2: a quote here isn't closed until a later line, and hides a reading"
+}
+
+test "a note may have line breaks, commas and times, if it doesn't look like a row" {
+  note = each(
+    "slow,\nthen fast, then slow, then done",
+    "moved\n2027-01-06 09:00",
+    "a,2027-01-06 09:00,31,",
+  )
+  expect outline("batch,time,temperature,note\na,2027-01-06 09:00,31,\"{note}\"") == "a 2:0:31"
+}
+
 test "times may cross midnight, tie, have fractions or change their offset" {
   expect two_readings("2026-12-31 23:59:30", "2027-01-01T00:00") == "a 2:0:1 3:30:2"
   expect two_readings("2027-01-06 09:00", "2027-01-06 09:00:00") == "a 2:0:1 3:0:2"
