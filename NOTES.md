@@ -51,3 +51,6 @@
   the ceiling wins. A hold of 0s needs one reading in the band.
 - For a missed hold, the report shows the three longest stretches, or the closest reading if there
   were none. The phases after it aren't judged.
+- A missed hold is called out of order if the batch had such a hold that began too early.
+- Each run of readings above the ceiling is cited once, by its highest reading. A long gap is cited
+  by the reading that ends it. Where readings or stretches tie, the report cites the earliest.

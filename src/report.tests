@@ -1,3 +1,4 @@
+import ./model { model_section, without_layout }
 import ./samples { batch_of, dark }
 import ./verdicts { judge }
 
@@ -96,6 +97,30 @@ test "what follows a missed hold isn't judged" {
     "  warm     -       counts only after a complete cool hold",
     "  ceiling  -       counts only after a complete cool hold",
   ]
+}
+
+// Lists every way for a batch to go on for up to `count` more readings.
+fn continuations(choices: [Str], count: Int) -> List<Text> {
+  if count == 0 { return [""] }
+  shorter = continuations(choices, count - 1)
+  [""] + choices.flat_map(choice => shorter.map(rest => "{choice} {rest}"))
+}
+
+// In each phase, a reading may be in the band, in it after a gap, just below it, just above it, or
+// far above it. For the warm phase, those last two are above the ceiling.
+test "every short ending of each phase is reported as the model would report it" {
+  set_time_limit(120s)
+  (opening, choices) = each(
+    ("20", ["46", "- 47", "44", "51", "53"]),
+    ("27 27 27 46 46 46", ["27", "- 28", "26", "29", "33"]),
+    ("46 46 46 27 27 27", ["31", "- 32", "30", "33", "35"]),
+  )
+
+  for ending in continuations(choices, 6) {
+    batch = batch_of("{opening} {ending}")
+    section = batch_section(batch, dark, judge(batch, dark))
+    expect without_layout(section) == model_section("sample", batch.readings, dark)
+  }
 }
 
 test "a batch's name can't forge a line of the report" {
