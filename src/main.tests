@@ -1,5 +1,8 @@
 // These tests run the real main on a simulated machine.
 import server/scenarios { CommandResult, run_command, write_file }
+import ./batches { Reading }
+import ./model { model_passes, model_section, without_layout }
+import ./trials { Edit, Plan, edited_batch }
 
 const recipe_text = """
   melt 45 to 50 for 1m
@@ -88,93 +91,48 @@ test "damage to either file is judged or refused, and never crashes" (
   })
 }
 
-// Tenths of a degree, on each side of each edge that the recipe has.
-table Level    | tenths: Int {
-  melted       | 450
-  too_cold     | 269
-  cool_low     | 270
-  cool_high    | 280
-  between      | 281
-  warm         | 320
-  on_ceiling   | 325
-  over_ceiling | 326
-}
+// A reading, and the name of its batch.
+data Row { name: Text, reading: Reading }
 
-table Wait        | seconds: Int {
-  minute          | 60
-  tie             | 0
-  nearly_a_minute | 59
-  longest_allowed | 90
-  too_long        | 91
-}
-
-data Point { wait: Wait, level: Level }
-type Edit = insert(u8, Point) | replace(u8, Point) | remove(u8)
-
-// Random readings would almost never pass, so each batch is a good one with a few edits.
-fn edited_batch(edits: [Edit]) -> List<Point> {
-  levels: List<Level> = [:melted, :melted, :cool_low, :cool_high, :cool_low, :warm, :warm, :warm]
-  var points = levels.map(level => Point { wait: :minute, level })
-  for change in edits {
-    match change {
-      :insert(at, point) => points.insert(Int(at) % (points.size + 1), point)
-      :replace(at, point) => points[Int(at) % points.size] = point
-      :remove(at) => if points.size > 1 { _ = points.remove(Int(at) % points.size) }
-    }
+fn expect_model_report(result: CommandResult, rows: [Row], recipe: Recipe) {
+  var names = List<Text>(), expected = List<Text>(), failed_count = 0
+  for row in rows { names.push_unique(row.name) }
+  for name in names {
+    readings = rows.filter(row => row.name == name).map(row => row.reading)
+    expected.append(model_section(name, readings, recipe))
+    if not model_passes(readings, recipe) { failed_count += 1 }
   }
 
-  points
+  total = names.size.with_noun("batch", "batches")
+  expected.push("{total}: {names.size - failed_count} passed, {failed_count} failed")
+  expect without_layout(result.stdout) == expected
+  expect result.exit_code == if failed_count == 0 { 0 } else { 1 }
+  expect result.stderr == ""
 }
 
-// Lists every position where a hold of a minute could end, if it began after one of
-// `previous_ends`.
-fn model_hold_ends(points: [Point], low: Int, high: Int, previous_ends: [Int]) -> List<Int> {
-  var ends = List<Int>()
-  for first in 0..points.size {
-    for last in first..points.size {
-      waits = points[first + 1..last + 1].map(point => point.wait.seconds)
-      if previous_ends.any(end => end < first)
-          and points[first..=last].all(point => low <= point.level.tenths <= high)
-          and waits.all(seconds => seconds <= 90)
-          and waits.sum() >= 60 {
-        ends.push(last)
-      }
-    }
-  }
-
-  ends
-}
-
-fn model_passes(points: [Point]) -> Bool {
-  melt_ends = model_hold_ends(points, 450, 500, [-1])
-  cool_ends = model_hold_ends(points, 270, 280, melt_ends)
-  warm_ends = model_hold_ends(points, 310, 320, cool_ends)
-  not warm_ends.is_empty() and cool_ends.all(end => {
-    points[end + 1..].all(point => point.level.tenths <= 325 and point.wait.seconds <= 90)
-  })
-}
-
-test "two interleaved batches get the verdicts of a model that tries every stretch" (
+test "under any recipe, two interleaved batches get the whole report of a slow model" (
+  plan: Plan,
   a_edits: List<Edit>,
   b_edits: List<Edit>,
 ) with scenarios {
-  var rows = List<(Int, Text)>(), expected = List<Text>(), failed_count = 0
-  for (name, points) in [("a", edited_batch(a_edits)), ("b", edited_batch(b_edits))] {
+  var rows = List<Row>()
+  for (name, edits) in [("a", a_edits), ("b", b_edits)] {
     var at = Moment.from_seconds(86_200)  // The batches run past midnight.
-    for index, point in points {
-      at += 1s * point.wait.seconds
-      rows.push((index, "{name},{at},{point.level.tenths / 10}.{point.level.tenths % 10}\n"))
+    for (wait, temperature) in edited_batch(plan.recipe(), edits) {
+      at += wait
+      rows.push(Row { name, reading: Reading { line: 0, at, time_text: "{at}", temperature } })
     }
-
-    expected.push(if model_passes(points) { "PASS  {name}" } else { "FAIL  {name}" })
-    if not model_passes(points) { failed_count += 1 }
   }
 
-  expected.push("2 batches: {2 - failed_count} passed, {failed_count} failed")
-  log = "batch,time,temperature\n" + rows.sorted_by(row => row.0).map(row => row.1).join("")
+  rows.sort_by(row => row.reading.at)
+  var log = "batch,time,temperature\n"
+  for index, edit row in rows {
+    row.reading.line = index + 2
+    log.add("{row.name},{row.reading.time_text},{row.reading.temperature}\n")
+  }
+
   with_tool(() => {
-    result = run_command("recipe -", input: log)
-    expect headlines(result) == expected
-    expect result.exit_code == if failed_count == 0 { 0 } else { 1 }
+    write_file("recipe", plan.recipe_lines().join("\n"))
+    expect_model_report(run_command("recipe -", input: log), rows, plan.recipe())
   })
 }
