@@ -106,3 +106,149 @@ test "a log needs each column once, and a reading" {
   expect outline("batch,time,temperature,Temperature\n") == "line 1: two columns have the same name"
   expect outline(header) == "the log has no readings"
 }
+
+table Maker | spellings: [Str; 3]                  | zone: Str {
+  dark      | ["dark", "Dark", "DARK"]             | ""
+  dark_2    | ["dark 2", "Dark 2", "dark 2\u{a0}"] | "Z"
+  cafe      | ["café", "CAFÉ", "cafe\u{301}"]      | "+01:00"
+  plain     | ["cafe", "Cafe", "CAFE"]             | "-05:30"
+}
+
+table Note  | cell: Str                  | line_breaks: Int {
+  empty     | ""                         | 0
+  number    | "99"                       | 0
+  quotation | "\"she said \"\"a,b\"\"\"" | 0
+  long      | "\"one\n\ntwo\r\nthree\""  | 3
+}
+
+type Dressing = bare | padded | quoted
+type Step = tie | microsecond | minute | year
+data Sample { maker: Maker, spelling: u8, step: Step, units: i32, note: Note, dressing: Dressing }
+type Line = sample(Sample) | repeat | empty | commas
+data Layout { order: u8, has_mark: Bool, is_crlf: Bool, is_header_late: Bool, is_unended: Bool }
+
+// A log that's being written, and the batches that it should be read as.
+type Draft {
+  layout: Layout,
+  text: Text = "",
+  next_line: Size = 1,
+  batches: Map<Maker, (Text, List<Reading>)> = Map(),
+}
+
+fn Draft.of(layout: Layout, lines: [Line]) -> Draft {
+  var draft = Draft { layout }
+  if layout.has_mark { draft.text.add("\u{feff}") }
+  if layout.is_header_late { draft.add_line("") }
+  draft.add_cells(["Batch", "time", " temperature", "note"])
+  draft.add_lines(lines)
+  draft
+}
+
+fn Draft.add_line(edit self, line: Str) {
+  @text.add("{line}{if @layout.is_crlf { "\r\n" } else { "\n" }}")
+  @next_line += 1
+}
+
+// The layout's number chooses one of the 24 orders of the columns.
+fn Draft.add_cells(edit self, take cells: List<Text>) {
+  var ordered = List<Text>(), order = Int(@layout.order)
+  for left in reverse 1..5 {
+    ordered.push(cells.remove(order % left))
+    order /= left
+  }
+
+  @add_line(ordered.join(","))
+}
+
+fn Draft.add_lines(edit self, lines: [Line]) {
+  var previous: Sample? = none
+  for line in lines {
+    match line {
+      :sample(sample) => {
+        @add_sample(sample)
+        previous = sample
+      }
+      :repeat => if previous is some(sample) { @add_sample(Sample { ..sample, step: :tie }) }
+      :empty => @add_line("")
+      :commas => @add_line(", ,,")
+    }
+  }
+}
+
+fn Draft.add_sample(edit self, sample: Sample) {
+  maker = sample.maker
+  name = maker.spellings[sample.spelling % 3]
+  edit batch = @batches.get_or_insert(maker, ("{name.trim_suffix("\u{a0}")}", []))
+  step = match sample.step {
+    :tie => 0s
+    :microsecond => 1us
+    :minute => 1m
+    :year => 365 * 24h
+  }
+
+  at = (batch.1.last()?.at else Moment.from_seconds(1_798_761_540)) + step
+  offset = match maker {
+    :dark | :dark_2 => 0s
+    :cafe => 1h
+    :plain => 0s - 5h - 30m
+  }
+
+  local = at + offset
+  fraction = (local.micros() % 1_000_000).zero_pad(6)
+  time_text = "{"{local}".first_bytes(19)}.{fraction}".trim_suffix(".000000") + maker.zone
+  temperature = Temperature.units(sample.units)
+  batch.1.push(Reading { line: @next_line, at, time_text, temperature })
+
+  cells: List<Text> = ["{name}", time_text, "{temperature}"]
+  dressed = cells.map(cell => match sample.dressing {
+    :bare => cell
+    :padded => " {cell}\t"
+    :quoted => "\"{cell}\""
+  })
+
+  @add_cells(dressed + ["{sample.note.cell}"])
+  @next_line += sample.note.line_breaks
+}
+
+fn Draft.finished(self) -> Text {
+  if @layout.is_unended { @text.trim_suffix("\n").trim_suffix("\r") } else { @text }
+}
+
+test "each row reaches its own batch once, with its own line, time and temperature" (
+  layout: Layout,
+  lines: List<Line>,
+) {
+  draft = Draft.of(layout, lines)
+  if draft.batches.is_empty() {
+    expect outline(draft.finished()) == "the log has no readings"
+  } else {
+    expect parse(draft.finished()).map(batch => (batch.name, batch.readings))
+      == draft.batches.values()
+  }
+}
+
+test "a bad row anywhere in a good log is refused, by its own line" (
+  layout: Layout,
+  earlier: List<Line>,
+  later: List<Line>,
+) {
+  var draft = Draft.of(layout, earlier)
+  draft.add_cells(["other", "2027-01-06 09:00", "31", ""])
+  line = draft.next_line
+  bad_cells: List<Text> = each(
+    ["", "2027-01-06 09:01", "31", ""],
+    ["other", "", "31", ""],
+    ["other", "2027-01-06 09:01", "", ""],
+    ["other", "", "", ""],
+    ["", "2027-01-06 09:01", "", ""],
+    ["", "", "99", ""],
+    ["", "", "", "only a note"],
+    ["other", "2027-01-06 08:59", "31", ""],
+    ["other", "2027-01-06 09:01:00Z", "31", ""],
+    ["other", "2027-01-06 09:01", "31,5", ""],
+    ["other", "2027-01-06 09:01", "3\"1", ""],
+  )
+  draft.add_cells(bad_cells)
+  draft.add_lines(later)
+  expect outline(draft.finished()).starts_with("line {line}: ")
+}
