@@ -54,3 +54,4 @@
 - A missed hold is called out of order if the batch had such a hold that began too early.
 - Each run of readings above the ceiling is cited once, by its highest reading. A long gap is cited
   by the reading that ends it. Where readings or stretches tie, the report cites the earliest.
+- Control characters in a batch's name are shown as �, so a name can't forge a line of the report.

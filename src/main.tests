@@ -1,7 +1,10 @@
 // These tests run the real main on a simulated machine.
+import printf
+import time
 import server/scenarios { CommandResult, run_command, write_file }
 import ./batches { Reading }
 import ./model { model_passes, model_section, without_layout }
+import ./recipes { Temperature }
 import ./trials { Edit, Plan, edited_batch }
 
 const recipe_text = """
@@ -71,35 +74,18 @@ test "a file that can't be used is named" with scenarios {
   })
 }
 
-test "damage to either file is judged or refused, and never crashes" (
-  is_recipe: Bool,
-  position: u16,
-  new_byte: u8?,
-) with scenarios {
-  var damaged = copy (if is_recipe { recipe_text } else { good_log }).bytes
-  index = Int(position) % damaged.size
-  if new_byte is some(byte) { damaged[index] = byte } else { damaged.truncate(index) }
-  with_tool(() => {
-    write_file(if is_recipe { "recipe" } else { "log" }, damaged)
-    result = run_command("recipe log")
-    if result.exit_code == 2 {
-      expect result.stdout == "" and result.stderr.starts_with("temper: ")
-    } else {
-      expect result.exit_code == if result.stdout.ends_with(", 0 failed\n") { 0 } else { 1 }
-      expect result.stderr == ""
-    }
-  })
-}
-
 // A reading, and the name of its batch.
 data Row { name: Text, reading: Reading }
 
 fn expect_model_report(result: CommandResult, rows: [Row], recipe: Recipe) {
   var names = List<Text>(), expected = List<Text>(), failed_count = 0
-  for row in rows { names.push_unique(row.name) }
+  for row in rows {
+    if not names.any(name => name.equals_no_case_ascii(row.name)) { names.push(row.name) }
+  }
+
   for name in names {
-    readings = rows.filter(row => row.name == name).map(row => row.reading)
-    expected.append(model_section(name, readings, recipe))
+    readings = rows.filter(row => row.name.equals_no_case_ascii(name)).map(row => row.reading)
+    expected.append(model_section(printf.replace_control_chars(name), readings, recipe))
     if not model_passes(readings, recipe) { failed_count += 1 }
   }
 
@@ -135,4 +121,63 @@ test "under any recipe, two interleaved batches get the whole report of a slow m
     write_file("recipe", plan.recipe_lines().join("\n"))
     expect_model_report(run_command("recipe -", input: log), rows, plan.recipe())
   })
+}
+
+// Reads a log that has no quotes, without the program's reader. Returns none unless each line that
+// has anything in it is a whole reading. One damaged byte can't move a column or add a time's
+// seconds.
+fn plain_rows(log: Str) -> List<Row>? {
+  var rows = List<Row>()
+  for index, line in log.lines() {
+    if line.replace(",", "").is_blank() { continue }
+    cells: List<Text> = line.split(',').map(cell => "{cell.trim()}")
+    if cells.map(cell => cell.lower_ascii()) == ["batch", "time", "temperature"] { continue }
+    [name, time_text, degrees] = cells else return none
+    at = try time.parse("{time_text}:00Z")
+    temperature = try Temperature.read(degrees)
+    rows.push(Row { name, reading: Reading { line: index + 1, at, time_text, temperature } })
+  }
+
+  rows
+}
+
+// The files are either refused, or judged with every line of the log counted.
+fn expect_no_line_lost(recipe: [u8], log: [u8]) {
+  write_file("recipe", recipe)
+  write_file("log", log)
+  result = run_command("recipe log")
+  if result.exit_code == 2 {
+    expect result.stdout == "" and result.stderr.starts_with("temper: ")
+  } else {
+    rows = plain_rows(log.utf8_lossy()) else panic("a line was skipped or guessed at")
+    expect_model_report(result, rows, recipe_file.parse(recipe.utf8_lossy()))
+  }
+}
+
+test "damage to either file is refused, or judged with no line of the log lost" (
+  is_recipe: Bool,
+  position: u16,
+  new_byte: u8?,
+) with scenarios {
+  var damaged = copy (if is_recipe { recipe_text } else { good_log }).bytes
+  index = Int(position) % damaged.size
+  if new_byte is some(byte) { damaged[index] = byte } else { damaged.truncate(index) }
+  with_tool(() => {
+    if is_recipe {
+      expect_no_line_lost(damaged, good_log)
+    } else {
+      expect_no_line_lost(recipe_text, damaged)
+    }
+  })
+}
+
+test "no slip of one key anywhere in a log loses a line" with scenarios {
+  set_time_limit(120s)
+  key = each("", ",", "\n", "\r", "\"", " ", "#", "-", ".", "0", "9", "e", "A")
+  with_tool(
+    () => for at in 0..good_log.size {
+      expect_no_line_lost(recipe_text, "{good_log[..at]}{key}{good_log[at + 1..]}")
+      expect_no_line_lost(recipe_text, "{good_log[..at]}{key}{good_log[at..]}")
+    }
+  )
 }
