@@ -18,6 +18,14 @@ const keywords: [Str] = ["melt", "cool", "warm", "ceiling", "max-gap"]
 data Entry { line: Size, words: List<Text> }
 
 pub fn parse(text: Str) -> Recipe {
+  claim if succeeds {
+    (every phase in [result.melt, result.cool, result.warm] {
+      phase.low <= phase.high and phase.hold >= 0s
+    })
+      and result.ceiling >= result.warm.low
+      and result.max_gap > 0s
+  }
+
   entries = read_entries(text)
   melt = read_phase(required(entries, "melt"))
   cool = read_phase(required(entries, "cool"))

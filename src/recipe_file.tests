@@ -1,3 +1,4 @@
+import random
 import ./samples { dark }
 
 const dark_lines: [Str] = [
@@ -69,4 +70,62 @@ test "a recipe that no batch could meet is refused" {
 test "a recipe may be as tight as a batch could still meet" {
   expect refusal(2, "cool 27 to 27 for 0s") == "accepted"
   expect refusal(4, "ceiling 31") == "accepted"
+}
+
+data Band { low: i32, width: u16, seconds: u16 }
+
+fn Band.phase(self) -> Phase {
+  Phase {
+    low: Temperature.units(@low),
+    high: Temperature.units(Int(@low) + @width),
+    hold: Duration.from_seconds(@seconds),
+  }
+}
+
+fn phase_line(keyword: Str, phase: Phase) -> Text {
+  seconds = phase.hold.seconds()
+  "{keyword} {phase.low} to {phase.high} for {seconds / 60}m{seconds % 60}s"
+}
+
+test "any recipe reads back as it was written, with its lines in any order" (
+  melt: Band,
+  cool: Band,
+  warm: Band,
+  headroom: u16,
+  gap_ms: u32?,
+  seed: u64,
+) {
+  recipe = Recipe {
+    melt: melt.phase(),
+    cool: cool.phase(),
+    warm: warm.phase(),
+    ceiling: Temperature.units(Int(warm.low) + headroom),
+    max_gap: if gap_ms is some(ms) { Duration.from_ms(Int(ms) + 1) } else { 90s },
+  }
+
+  var lines: List<Text> = [
+    phase_line("melt", recipe.melt),
+    phase_line("cool", recipe.cool),
+    phase_line("warm", recipe.warm),
+    "ceiling {recipe.ceiling}  # was 99",
+    if gap_ms is none { "" } else { "max-gap {recipe.max_gap.ms()}ms" },
+    "# max-gap 1h",
+  ]
+  var rng = random.new(seed)
+  rng.shuffle(edit lines)
+  expect parse(lines.join("\n")) == recipe
+}
+
+// max-gap is the one line that could be skipped without being missed.
+test "a slip in the max-gap line never leaves the default in its place" {
+  line = "max-gap 10s"
+  at = each(0..line.size)
+  key = each("", " ", "\n", "-", ".", "0", "x")
+  slipped = each("{line[..at]}{key}{line[at + 1..]}", "{line[..at]}{key}{line[at..]}")
+  recipe = parse(dark_with(5, slipped)) catch e {
+    expect e.line is some(5 | 6)
+    return
+  }
+
+  expect recipe.max_gap != 90s
 }
