@@ -254,15 +254,7 @@ fn consecutive_runs(positions: [Size]) -> List<Span> {
   }
 
   var runs = List<Span>()
-  for done, position in positions {
-    invariant every run in runs {
-      run.first <= run.last and every i in run.first..=run.last { positions.has(i) }
-    }
-
-    invariant every k in 0..done {
-      any run in runs { run.first <= positions[k] <= run.last }
-    }
-
+  for position in positions {
     if edit runs.last() is some(run) and run.last + 1 == position {
       run.last = position
     } else {

@@ -63,12 +63,13 @@ pub fn first_hold(batch: Batch, phase: Phase, max_gap: Duration, start: Size) ->
   readings = batch.readings
   var first = start
   for last in start..readings.size {
-    // The stretch that began at `first` is unbroken so far, and couldn't have begun any earlier.
+    // The stretch that began at `first` is unbroken so far.
     invariant start <= first <= last
     invariant every i in first..last {
       phase.is_in_band(readings[i].temperature) and not has_gap_after(readings, i, max_gap)
     }
 
+    // It couldn't have begun any earlier, which is why no other hold can be complete before it.
     invariant first == start
       or not phase.is_in_band(readings[first - 1].temperature)
       or has_gap_after(readings, first - 1, max_gap)
@@ -102,6 +103,7 @@ pub fn stretches(readings: [Reading], phase: Phase, max_gap: Duration, start: Si
 
   var found = List<Span>()
   for i in start..readings.size {
+    // Only a stretch that ends at the previous reading may still grow.
     invariant every stretch in found {
       start <= stretch.first
         and stretch.last < i
@@ -111,15 +113,8 @@ pub fn stretches(readings: [Reading], phase: Phase, max_gap: Duration, start: Si
     }
 
     invariant every k in 1..found.size { found[k - 1].last < found[k].first }
-    invariant every k in 0..found.size - 1 { found[k].last < i - 1 }
     invariant if i > start and phase.is_in_band(readings[i - 1].temperature) {
       found.size > 0 and found[found.size - 1].last == i - 1
-    }
-
-    invariant every j in start..i {
-      if phase.is_in_band(readings[j].temperature) {
-        any stretch in found { stretch.first <= j <= stretch.last }
-      }
     }
 
     if not phase.is_in_band(readings[i].temperature) { continue }

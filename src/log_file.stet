@@ -52,6 +52,7 @@ fn read_batches(text: Str) -> List<Batch> {
     temperature: find_column(reader.names, "temperature"),
   }
 
+  // For the proof: `table` is the rows below the header, and `rows` is those that have been read.
   spec whole = csv.table_of(csv.without_bom(text, true), ',')
   spec table = csv.table_of(reader.remaining(), ',')
   prove whole.size == table.size + 1 and table == whole[1..]
@@ -67,6 +68,8 @@ fn read_batches(text: Str) -> List<Batch> {
       and csv.table_of(reader.remaining(), ',') == table[rows.size..]
     invariant every k, row in rows { csv.has_same_cells([row.cells], [table[k]]) }
     invariant every row in rows { is_read(row, columns) }
+
+    // Each batch has exactly the readings of its own rows so far.
     invariant every key: Text {
       readings_for(rows, key)
         == if by_name.get(key) is some(open) { open.batch.readings } else { [] }
