@@ -54,16 +54,49 @@ with its line number, and no batch is judged.
 
 ## What's proved, and what's tested
 
-Proved, for every recipe and every batch of readings:
+### Proved
+
+Of any log that's accepted:
+
+- Each row reaches its own batch exactly once, in the log's order, with the time and temperature
+  from its own cells. A batch has no other readings, and only a row of blank cells is skipped.
+- A batch's readings are in time order.
+
+Of any batch, under any recipe:
 
 - A batch that passes has three unbroken holds in order, none of which spans a long gap. So it took
   at least as long as the three hold times together.
 - In a batch that passes, no reading above the ceiling and no long gap follows a complete cool hold
   that came after the melt hold.
 - A batch that has the three holds in order is failed only for such a reading or gap.
-- A batch's readings are always in time order.
+- A phase is missed only if it has no hold after any holds of the phases before it. Otherwise the
+  verdict names its first hold after the previous phase's.
+- The verdict blames every reading above the ceiling and every long gap from the end of the cool
+  hold on, once each, and no others.
+- The search for near misses lists every unbroken stretch in the band, whole and once.
 
-Only tested: reading the two files, sorting the rows into batches, the report and the lines that it
-cites, and the exit codes. The whole command is compared with a model that tries every stretch, and
-is run on damaged files and on logs of half a million readings. Indexes and arithmetic that aren't
-proved safe are checked as it runs. The log is held in memory, at about 300 bytes a reading.
+Of the findings, which the report is printed from:
+
+- Each phase's status is the verdict's, and a hold is cited by its first and last readings.
+- Each long gap that's blamed is cited. An overheated batch has at least one reading cited as too
+  hot, and only blamed readings are.
+- A pass has only findings that are ok. A failure has one that failed, with a reading to point to.
+
+Also, once the report is written, the command's outcome is success exactly when every batch passes.
+And a recipe that's accepted has no band upside down, no negative hold time, a max-gap above zero,
+and a ceiling that isn't below the whole warm band.
+
+### Only tested
+
+| Where the proofs stop | What tests it |
+|-|-|
+| Each reading's line number, what a time's text means, which names are the same, the order of the batches, and that a good log is accepted | Generated logs are read back and compared, reading by reading |
+| That a bad line is refused by its number | Bad rows are put anywhere in generated logs. A log with one damaged byte has to be refused, or judged with every line counted |
+| That stray quotes don't hide a row, since the proof takes the rows as the CSV library finds them | Examples |
+| That a recipe's numbers are the ones in its file, and that a good recipe is accepted | Generated recipes are read back |
+| Which near misses are shown, that each overheating is cited by its highest reading, the rest of the ceiling's finding, and all of the printed words and numbers | Every line of the report is compared with a slow model (src/model.tests), under generated recipes, and on every short ending of each phase |
+| That main hands the two files to the proved parts, and the exit code for each outcome | The same comparison, through the whole command, and scripts that run the built program |
+
+Indexes and arithmetic that aren't proved safe are checked as the program runs, and the proofs are
+about runs that finish. The scripts include logs of half a million readings. The log is held in
+memory, at 100 to 300 bytes a reading.
