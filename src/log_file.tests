@@ -46,6 +46,18 @@ test "a pair of ditto marks can't hide a reading inside a note" {
     == "line 2: a quote here isn't closed until a later line, and hides a reading"
 }
 
+test "stray quotes can't hide a reading when one of their rows has a slip in it too" {
+  rows = each(
+    "a,2027-01-06 09:00,31,,\"\na,2027-01-06 9:01,99,,\"\n",
+    "a,2027-01-06 09:00,31,,\"\na,,99,,\"\n",
+    "a,2027-01-06 09:00,31,\"\na,2027-01-06 09:01,99,\",Jo\n",
+    "a,2027-01-06 09:00,31,\"glossy\na,2027-01-06 09:01,99,tray 12\",Jo\n",
+  )
+
+  expect outline("batch,time,temperature,note,cook\n{rows}")
+    == "line 2: a quote here isn't closed until a later line, and hides a reading"
+}
+
 test "a note may have line breaks, commas and times, if it doesn't look like a row" {
   note = each(
     "slow,\nthen fast, then slow, then done",
