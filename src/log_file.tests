@@ -161,16 +161,18 @@ fn Draft.add_line(edit self, line: Str) {
   @next_line += 1
 }
 
-// The layout's number chooses one of the 24 orders of the columns.
-fn Draft.add_cells(edit self, take cells: List<Text>) {
-  var ordered = List<Text>(), order = Int(@layout.order)
-  for left in reverse 1..5 {
+// The layout's number chooses one of the orders of the columns.
+fn Layout.arrange(self, take cells: List<Text>) -> List<Text> {
+  var ordered = List<Text>(), order = Int(@order)
+  for left in reverse 1..=cells.size {
     ordered.push(cells.remove(order % left))
     order /= left
   }
 
-  @add_line(ordered.join(","))
+  ordered
 }
+
+fn Draft.add_cells(edit self, cells: [Text]) { @add_line(@layout.arrange(cells).join(",")) }
 
 fn Draft.add_lines(edit self, lines: [Line]) {
   var previous: Sample? = none
@@ -263,4 +265,46 @@ test "a bad row anywhere in a good log is refused, by its own line" (
   draft.add_cells(bad_cells)
   draft.add_lines(later)
   expect outline(draft.finished()).starts_with("line {line}: ")
+}
+
+// What else can be wrong with a row that's typed by hand.
+type Slip = perfect | short_row | long_row | bad_temperature | bad_time | no_time
+
+// Adds a row whose cell in one column is replaced, unless the slip leaves that cell out.
+fn Draft.add_typed_row(edit self, slip: Slip, column: Size, cell: Str) {
+  var cells: List<Text> = ["a", "2027-01-06 09:00", "99", "stirred", "Jo"]
+  match slip {
+    :perfect => {}
+    :short_row => cells[4] = "left out"
+    :long_row => cells[2] = "99,5"
+    :bad_temperature => cells[2] = "hot"
+    :bad_time => cells[1] = "noon"
+    :no_time => cells[1] = "left out"
+  }
+
+  if cells[column] != "left out" { cells[column] = cell }
+  @add_line(@layout.arrange(cells).filter(typed => typed != "left out").join(","))
+}
+
+test "a typed log with two stray quotes is refused, or has a reading for each of its lines" (
+  layout: Layout,
+  column_choice: u8,
+  between: List<Slip>,
+) {
+  (opening, closing) = each(("\"", "\""), ("\"", "12\""), ("\"wet", "\""), ("\"wet", "12\""))
+  first = each(Slip.all)
+  last = each(Slip.all)
+
+  // With words at both quotes and no time between them, it's just like a real note (NOTES.md).
+  has_ditto = opening == "\"" or closing == "\""
+  if not has_ditto and [first, last].any(slip => slip is :bad_time | :no_time) { return }
+
+  column = Int(column_choice) % 5
+  var draft = Draft { layout }
+  draft.add_cells(["batch", "time", "temperature", "note", "cook"])
+  draft.add_typed_row(first, column, opening)
+  for slip in between { draft.add_typed_row(slip, 3, "") }
+  draft.add_typed_row(last, column, closing)
+  batches = parse(draft.finished()) catch _ { return }
+  expect batches.sum(batch => batch.readings.size) == between.size + 2
 }
