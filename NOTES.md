@@ -11,7 +11,10 @@
   a second try has to be logged as a new batch.
 - **Should a log be refused when a quoted note seems to contain a reading?** Here it is. Two ditto
   marks (`"`) in a column of notes are valid CSV for one long cell, which would hide a reading that
-  could fail the batch. The cost is that a real note of several lines that quotes a row is refused.
+  could fail the batch. The cost is that a few real notes of several lines are refused (see the rule
+  on quoted cells, below). One case still gets through, since it's just like a real note: a quote
+  before a word, closed by a later row's quote after a word, with no readable time between them.
+  Refusing every cell that spans lines would close it, and would refuse all notes of several lines.
 
 ## Rules that must always hold
 
@@ -44,8 +47,9 @@
 - A temperature with more than six decimals is refused, and not rounded.
 - An empty line in a log is skipped, and so is a row whose cells are all blank. A line with too few
   or too many cells is refused, even if it has only spaces. So is a log with no readings.
-- A quoted cell may span lines, unless it looks as if it has swallowed a row: it has a row's worth
-  of commas, and a date and time between commas or line breaks. Then the log is refused.
+- A quoted cell may span lines, unless it looks as if it has swallowed a row: it has two or more
+  commas, and either begins or ends with a comma or a line break, as it would at a ditto mark, or
+  has a date and time between commas or line breaks. Then the log is refused.
 - A recipe's lines may come in any order, and each only once. It's refused if a band is upside down,
   max-gap is zero, or the ceiling is below the whole warm band. If the ceiling is inside that band,
   the ceiling wins. A hold of 0s needs one reading in the band.

@@ -117,19 +117,26 @@ fn find_column(names: [Text], name: Str) -> Size {
   }
 }
 
-// Two stray quotes in a column, such as ditto marks, make one cell of everything between them.
-// That's valid CSV, but the cell has swallowed a row, with its line break, its commas and its time.
 fn refuse_hidden_rows(cells: [Text], line: Size) {
-  for cell in cells {
-    if cell.has('\n')
-        and cell.count(",") >= cells.size - 1
-        and cell.split_in(cell_ends).any(part => parse_timestamp(part.trim()) is not none) {
-      fail InputError {
-        line,
-        message: "a quote here isn't closed until a later line, and hides a reading",
-      }
+  if cells.any(cell => has_swallowed_row(cell)) {
+    fail InputError {
+      line,
+      message: "a quote here isn't closed until a later line, and hides a reading",
     }
   }
+}
+
+// Two stray quotes, such as ditto marks, make one cell of everything between them. That's valid
+// CSV, but the cell has a row's line break, and at least the two commas that any reading has.
+fn has_swallowed_row(cell: Str) -> Bool {
+  if not cell.has('\n') or cell.count(",") < 2 { return false }
+
+  // A ditto mark is alone in its cell, so it leaves an empty part at one end, whatever the rows
+  // hold.
+  parts = cell.split_in(cell_ends).list()
+  parts[0].is_blank()
+    or parts[parts.size - 1].is_blank()
+    or parts.any(part => parse_timestamp(part.trim()) is not none)
 }
 
 fn read_entry(cells: [Text], columns: Columns, line: Size) -> Entry {

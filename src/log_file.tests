@@ -61,6 +61,8 @@ test "stray quotes can't hide a reading when one of their rows has a slip in it 
 test "a note may have line breaks, commas and times, if it doesn't look like a row" {
   note = each(
     "slow,\nthen fast, then slow, then done",
+    "added 20g of seed, stirred,\nthen trays 1, 2, 3",
+    "stirred, slowly\n",
     "moved\n2027-01-06 09:00",
     "a,2027-01-06 09:00,31,",
   )
@@ -286,7 +288,7 @@ fn Draft.add_typed_row(edit self, slip: Slip, column: Size, cell: Str) {
   @add_line(@layout.arrange(cells).filter(typed => typed != "left out").join(","))
 }
 
-test "a typed log with two stray quotes is refused, or has a reading for each of its lines" (
+test "a typed log with two stray quotes is refused, whatever other slips their rows have" (
   layout: Layout,
   column_choice: u8,
   between: List<Slip>,
@@ -305,6 +307,5 @@ test "a typed log with two stray quotes is refused, or has a reading for each of
   draft.add_typed_row(first, column, opening)
   for slip in between { draft.add_typed_row(slip, 3, "") }
   draft.add_typed_row(last, column, closing)
-  batches = parse(draft.finished()) catch _ { return }
-  expect batches.sum(batch => batch.readings.size) == between.size + 2
+  expect parse(draft.finished()) fails InputError { .. }
 }
