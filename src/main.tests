@@ -55,6 +55,15 @@ test "one failed batch exits with 1, and the others are still judged" with scena
   })
 }
 
+test "a name that only looks the same doesn't hide an overheating from its batch" with scenarios {
+  name = each("\u{feff}dark 2", "dark 2\u{200b}", "dark\u{a0}2")
+  log = "{good_log.replace("\na,", "\ndark 2,")}\n{name},2027-01-06 09:06,40"
+  with_tool(() => {
+    expect headlines(run_command("recipe -", input: log))
+      == ["FAIL  dark 2", "1 batch: 0 passed, 1 failed"]
+  })
+}
+
 test "a bad line exits with 2, and no batch is passed without it" with scenarios {
   with_tool(() => {
     expect run_command("recipe -", input: "{good_log}\n,2027-01-06 09:06,40")
