@@ -121,6 +121,43 @@ test "a log needs each column once, and a reading" {
   expect outline(header) == "the log has no readings"
 }
 
+// Outlines a log with a reading under each name.
+fn two_names(first: Str, second: Str) -> Text {
+  outline("{header}\"{first}\",2027-01-06 09:00,1\n\"{second}\",2027-01-06 09:01,2\n")
+}
+
+fn chars_where(accepts: fn(Char) -> Bool) -> List<Char> {
+  var chars = List<Char>()
+  for code in u32(0)..0x11_0000 {
+    if Char.of(code) is some(c) and accepts(c) { chars.push(c) }
+  }
+
+  chars
+}
+
+test "no character that can't be seen makes a second batch, or counts as a name" {
+  for unseen in chars_where(c => unicode.is_default_ignorable(c)) {
+    for name in ["{unseen} café 2", "cafe{unseen}\u{301} 2", "café {unseen} 2", "café 2{unseen}"] {
+      expect two_names("café 2", name) == "café 2 2:0:1 3:60:2"
+    }
+
+    expect two_names("café 2", "{unseen} {unseen}") == "line 3: this reading has no batch name"
+  }
+}
+
+test "no kind or amount of space between a name's words makes a second batch" {
+  for space in chars_where(c => c.is_space()) {
+    for name in ["dark{space}2", "dark {space}2"] {
+      expect two_names("dark 2", name) == "dark 2 2:0:1 3:60:2"
+    }
+  }
+}
+
+test "names that can be told apart are different batches" {
+  name = each("dark 12", "dark 1-2", "dark 1 ²", "därk 1 2", "dark 2 1", "dark 1")
+  expect two_names("dark 1 2", name) == "dark 1 2 2:0:1; {name} 3:0:2"
+}
+
 table Maker | spellings: [Str; 3]                  | zone: Str {
   dark      | ["dark", "Dark", "DARK"]             | ""
   dark_2    | ["dark 2", "Dark 2", "dark 2\u{a0}"] | "Z"
