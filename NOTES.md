@@ -41,8 +41,10 @@
 - Times with no offset are taken at face value. If the clocks go forward during a batch, that's a
   long gap, and if they go back, the log is refused once a time is out of order. A batch can't mix
   times that have an offset with times that don't.
-- Batch names that differ only in case, or in the spaces around them, are the same batch. The report
-  lists batches in the order that they first appear, as they were first spelled.
+- Batch names are the same batch if they differ only in case, in the spaces around them, in the kind
+  or number of spaces between their words, or in characters that can't be seen, such as a byte-order
+  mark. A name with nothing to see is refused. The report lists batches in the order that they first
+  appear, as they were first spelled.
 - Times are kept to the microsecond, and any finer digits are dropped.
 - A temperature with more than six decimals is refused, and not rounded.
 - An empty line in a log is skipped, and so is a row whose cells are all blank. A line with too few

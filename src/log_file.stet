@@ -79,7 +79,7 @@ fn read_batches(text: Str) -> List<Batch> {
       if row.entry is some(entry) { by_name.has(entry.key) }
     }
 
-    invariant every key, open in by_name { unicode.name_key(open.batch.name) == key }
+    invariant every key, open in by_name { batch_key(open.batch.name) == key }
 
     // A spreadsheet saves an empty row as a line of commas.
     if reader.row.all(cell => cell.is_blank()) {
@@ -145,7 +145,8 @@ fn read_entry(cells: [Text], columns: Columns, line: Size) -> Entry {
   }
 
   name = unicode.trim(cells[columns.batch])
-  if name.is_empty() {
+  key = batch_key(name)
+  if key.is_empty() {
     fail InputError { line, message: "this reading has no batch name" }
   }
 
@@ -158,11 +159,21 @@ fn read_entry(cells: [Text], columns: Columns, line: Size) -> Entry {
   temperature = read_temperature(cells[columns.temperature].trim(), line)
   Entry {
     name,
-    // If "Dark" and "dark" were two batches, a slip in typing could hide a reading from its batch.
-    key: unicode.name_key(name),
+    key,
     reading: Reading { line, at: timestamp.at, time_text, temperature },
     has_offset: timestamp.has_offset,
   }
+}
+
+// If "Dark" and "dark" were two batches, a slip in typing could hide a reading from its batch. So
+// could a difference that doesn't show, such as a byte-order mark or a no-break space.
+fn batch_key(name: Str) -> Text {
+  var visible = ""
+  for c in name.chars {
+    if not unicode.is_default_ignorable(c) { visible.push_char(c) }
+  }
+
+  unicode.name_key(unicode.words(visible).join(" "))
 }
 
 fn add_entry(edit by_name: Map<Text, OpenBatch>, take entry: Entry) {
