@@ -121,6 +121,12 @@ test "a log needs each column once, and a reading" {
   expect outline(header) == "the log has no readings"
 }
 
+test "other columns may share a name, and blank rows may come above the header" {
+  expect outline("batch,time,temperature,unit,humidity,unit\na,2027-01-06 09:00,31,C,40,%")
+    == "a 2:0:31"
+  expect outline(",,\n{header}a,2027-01-06 09:00,31") == "a 3:0:31"
+}
+
 // Outlines a log with a reading under each name.
 fn two_names(first: Str, second: Str) -> Text {
   outline("{header}\"{first}\",2027-01-06 09:00,1\n\"{second}\",2027-01-06 09:01,2\n")
