@@ -352,3 +352,33 @@ test "a typed log with two stray quotes is refused, whatever other slips their r
   draft.add_typed_row(last, column, closing)
   expect parse(draft.finished()) fails InputError { .. }
 }
+
+table OtherName | text: Str {
+  unit          | "unit"
+  capital_unit  | " Unit"
+  unnamed       | ""
+  near_miss     | "temperature 2"
+}
+
+test "other columns and blank rows change nothing but the line numbers" (
+  others: List<(u8, OtherName)>,
+  blank_rows: List<Bool>,
+) {
+  var names: List<Str> = ["batch", "time", "temperature"]
+  var cells: List<Str> = ["a", "2027-01-06 09:00", "31"]
+  for (choice, other) in others {
+    at = Int(choice) % (names.size + 1)
+    names.insert(at, other.text)
+    cells.insert(at, "99")
+  }
+
+  commas = ",".repeat(names.size - 1)
+  blanks = blank_rows.map(has_cells => if has_cells { " {commas}\n" } else { "\n" }).join("")
+  expect outline("{blanks}{names.join(",")}\n{blanks}{cells.join(",")}\n{blanks}")
+    == "a {2 * blank_rows.size + 2}:0:31"
+
+  // With two of a column that's needed, either could be the one that fails the batch.
+  repeated = each("Batch", "time", " temperature")
+  expect outline("{blanks}{names.join(",")},{repeated}\n{cells.join(",")},99")
+    == "line {blank_rows.size + 1}: two columns have the same name"
+}
