@@ -47,8 +47,10 @@
   appear, as they were first spelled.
 - Times are kept to the microsecond, and any finer digits are dropped.
 - A temperature with more than six decimals is refused, and not rounded.
-- An empty line in a log is skipped, and so is a row whose cells are all blank. A line with too few
-  or too many cells is refused, even if it has only spaces. So is a log with no readings.
+- An empty line in a log is skipped, and so is a row whose cells are all blank. The header is the
+  first row that isn't. Below it, a line with too few or too many cells is refused, even if it has
+  only spaces. So is a log with no readings.
+- A log with two batch, time or temperature columns is refused. Other columns may share a name.
 - A quoted cell may span lines, unless it looks as if it has swallowed a row: it has two or more
   commas, and either begins or ends with a comma or a line break, as it would at a ditto mark, or
   has a date and time between commas or line breaks. Then the log is refused.

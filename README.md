@@ -60,6 +60,8 @@ Of any log that's accepted:
 
 - Each row reaches its own batch exactly once, in the log's order, with the time and temperature
   from its own cells. A batch has no other readings, and only a row of blank cells is skipped.
+- It has just one batch, time and temperature column, and each row below the header has as many
+  cells as the header.
 - A batch's readings are in time order.
 
 Of any batch, under any recipe:

@@ -42,24 +42,37 @@ pub fn parse(text: Str) -> List<Batch> {
 fn read_batches(text: Str) -> List<Batch> {
   claim if succeeds { has_every_row(result, text) }
 
-  var reader = csv.named_reader(text, ',')
-  refuse_hidden_rows(reader.names, reader.line)
-  spec header = reader.names
-  reader.rename_columns(name => name.trim().lower_ascii())
+  // A named reader would refuse two other columns with one name, and take a blank row as the
+  // header.
+  var reader = csv.reader(text, ',')
+  spec whole = csv.table_of(csv.without_bom(text, true), ',')
+
+  // For the proof: `above` is the blank rows before the header.
+  spec var above = List<Row>()
+  loop {
+    invariant reader.separator_byte() == ',' and not reader.is_exact()
+    invariant above.size <= whole.size
+      and csv.table_of(reader.remaining(), ',') == whole[above.size..]
+    invariant every k, row in above { csv.has_same_cells([row.cells], [whole[k]]) }
+    invariant every row in above { is_blank_row(row) }
+
+    if not reader.next() { fail missing_column("batch") }
+    if not reader.row.all(cell => cell.is_blank()) { break }
+    spec above = above + [Row { cells: reader.row, entry: none }]
+  }
+
+  header = reader.row
+  refuse_hidden_rows(header, reader.line)
   columns = Columns {
-    batch: find_column(reader.names, "batch"),
-    time: find_column(reader.names, "time"),
-    temperature: find_column(reader.names, "temperature"),
+    batch: find_column(header, "batch", reader.line),
+    time: find_column(header, "time", reader.line),
+    temperature: find_column(header, "temperature", reader.line),
   }
 
   // For the proof: `table` is the rows below the header, and `rows` is those that have been read.
-  spec whole = csv.table_of(csv.without_bom(text, true), ',')
   spec table = csv.table_of(reader.remaining(), ',')
-  prove whole.size == table.size + 1 and table == whole[1..]
-  prove csv.has_same_cells([header], [whole[0]])
-  prove is_named(header, columns.batch, "batch")
-  prove is_named(header, columns.time, "time")
-  prove is_named(header, columns.temperature, "temperature")
+  prove whole.size == above.size + 1 + table.size and table == whole[above.size + 1..]
+  prove csv.has_same_cells([header], [whole[above.size]])
   spec var rows = List<Row>()
   var by_name = Map<Text, OpenBatch>()
   while reader.next() {
@@ -67,7 +80,7 @@ fn read_batches(text: Str) -> List<Batch> {
     invariant rows.size <= table.size
       and csv.table_of(reader.remaining(), ',') == table[rows.size..]
     invariant every k, row in rows { csv.has_same_cells([row.cells], [table[k]]) }
-    invariant every row in rows { is_read(row, columns) }
+    invariant every row in rows { row.cells.size == header.size and is_read(row, columns) }
 
     // Each batch has exactly the readings of its own rows so far.
     invariant every key: Text {
@@ -80,6 +93,10 @@ fn read_batches(text: Str) -> List<Batch> {
     }
 
     invariant every key, open in by_name { batch_key(open.batch.name) == key }
+
+    if reader.row.size != header.size {
+      fail csv.ParseError { line: reader.line, kind: :wrong_cell_count }
+    }
 
     // A spreadsheet saves an empty row as a line of commas.
     if reader.row.all(cell => cell.is_blank()) {
@@ -94,7 +111,7 @@ fn read_batches(text: Str) -> List<Batch> {
   }
 
   prove rows.size == table.size
-  spec sheet = Sheet { header: Header { names: header, columns }, rows }
+  spec sheet = Sheet { above, header: Header { names: header, columns }, rows }
   prove is_sheet_of(sheet, text)
 
   batches = into_batches(by_name)
@@ -111,8 +128,20 @@ fn into_batches(take by_name: Map<Text, OpenBatch>) -> List<Batch> {
   batches
 }
 
-fn find_column(names: [Text], name: Str) -> Size {
-  names.find_where(other => other == name) else fail InputError {
+fn find_column(header: [Text], name: Str, line: Size) -> Size {
+  claim if succeeds { is_named(header, result, name) }
+
+  column =
+    header.find_where(cell => cell.trim().lower_ascii() == name) else fail missing_column(name)
+  if header[column + 1..].any(cell => cell.trim().lower_ascii() == name) {
+    fail csv.ParseError { line, kind: :duplicate_column }
+  }
+
+  column
+}
+
+fn missing_column(name: Str) -> InputError {
+  InputError {
     message: "the log has no {name} column: begin it with the line batch,time,temperature",
   }
 }

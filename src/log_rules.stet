@@ -1,8 +1,9 @@
 // What it means to have read a log. Only claims use this, and none of it runs.
 part of log_file
 
-// The CSV file, as a proof sees it. A row has no entry if it was skipped.
-spec data Sheet { header: Header, rows: List<Row> }
+// The CSV file, as a proof sees it. A row has no entry if it was skipped, as those that are above
+// the header are.
+spec data Sheet { above: List<Row>, header: Header, rows: List<Row> }
 data Header { names: List<Text>, columns: Columns }
 data Row { cells: List<Text>, entry: Entry? }
 
@@ -17,22 +18,33 @@ spec fn has_every_row(batches: [Batch], text: Str) -> Bool {
 spec fn is_sheet_of(sheet: Sheet, text: Str) -> Bool {
   table = csv.table_of(csv.without_bom(text, true), ',')
   header = sheet.header
-  table.size == sheet.rows.size + 1
-    and csv.has_same_cells([header.names], [table[0]])
+  start = sheet.above.size
+  table.size == start + 1 + sheet.rows.size
+    and (every k, row in sheet.above { csv.has_same_cells([row.cells], [table[k]]) })
+    and (every row in sheet.above { is_blank_row(row) })
+    and csv.has_same_cells([header.names], [table[start]])
     and is_named(header.names, header.columns.batch, "batch")
     and is_named(header.names, header.columns.time, "time")
     and is_named(header.names, header.columns.temperature, "temperature")
-    and (every k, row in sheet.rows { csv.has_same_cells([row.cells], [table[k + 1]]) })
-    and (every row in sheet.rows { is_read(row, header.columns) })
+    and (every k, row in sheet.rows { csv.has_same_cells([row.cells], [table[start + 1 + k]]) })
+    and (every row in sheet.rows {
+      row.cells.size == header.names.size and is_read(row, header.columns)
+    })
 }
 
+// This column has the name, and no other does.
 spec fn is_named(names: [Text], column: Size, name: Str) -> Bool {
-  column < names.size and names[column].trim().lower_ascii() == name
+  column < names.size
+    and every i in 0..names.size { (names[i].trim().lower_ascii() == name) == (i == column) }
+}
+
+spec fn is_blank_row(row: Row) -> Bool {
+  every cell in row.cells { cell.is_blank() }
 }
 
 // Only a row with nothing in it may be skipped.
 spec fn is_read(row: Row, columns: Columns) -> Bool {
-  entry = row.entry else return every cell in row.cells { cell.is_blank() }
+  entry = row.entry else return is_blank_row(row)
   is_read_from(entry, row.cells, columns)
 }
 
