@@ -53,7 +53,8 @@
 - A log with two batch, time or temperature columns is refused. Other columns may share a name.
 - A quoted cell may span lines, unless it looks as if it has swallowed a row: it has two or more
   commas, and either begins or ends with a comma or a line break, as it would at a ditto mark, or
-  has a date and time between commas or line breaks. Then the log is refused.
+  has a date and time between commas or line breaks. Then the log is refused. A note in the last
+  column may still end with a line break.
 - A recipe's lines may come in any order, and each only once. It's refused if a band is upside down,
   max-gap is zero, or the ceiling is below the whole warm band. If the ceiling is inside that band,
   the ceiling wins. A hold of 0s needs one reading in the band.

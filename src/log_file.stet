@@ -147,24 +147,27 @@ fn missing_column(name: Str) -> InputError {
 }
 
 fn refuse_hidden_rows(cells: [Text], line: Size) {
-  if cells.any(cell => has_swallowed_row(cell)) {
-    fail InputError {
-      line,
-      message: "a quote here isn't closed until a later line, and hides a reading",
+  for column, cell in cells {
+    if has_swallowed_row(cell, is_last_column: column == cells.size - 1) {
+      fail InputError {
+        line,
+        message: "a quote here isn't closed until a later line, and hides a reading",
+      }
     }
   }
 }
 
 // Two stray quotes, such as ditto marks, make one cell of everything between them. That's valid
 // CSV, but the cell has a row's line break, and at least the two commas that any reading has.
-fn has_swallowed_row(cell: Str) -> Bool {
+fn has_swallowed_row(cell: Str, is_last_column: Bool) -> Bool {
   if not cell.has('\n') or cell.count(",") < 2 { return false }
 
-  // A ditto mark is alone in its cell, so it leaves an empty part at one end, whatever the rows
-  // hold.
+  // A ditto mark leaves a blank part at its end of the cell, whatever the rows hold. But a quote
+  // that has a whole line to itself isn't in a row, and just closes a note.
   parts = cell.split_in(cell_ends).list()
+  is_closed_alone = is_last_column and cell.ends_with("\n")
   parts[0].is_blank()
-    or parts[parts.size - 1].is_blank()
+    or (parts[parts.size - 1].is_blank() and not is_closed_alone)
     or parts.any(part => parse_timestamp(part.trim()) is not none)
 }
 

@@ -63,6 +63,7 @@ test "a note may have line breaks, commas and times, if it doesn't look like a r
     "slow,\nthen fast, then slow, then done",
     "added 20g of seed, stirred,\nthen trays 1, 2, 3",
     "stirred, slowly\n",
+    "added seed, stirred,\nthen rested, twice\n",
     "moved\n2027-01-06 09:00",
     "a,2027-01-06 09:00,31,",
   )
