@@ -15,6 +15,14 @@
   on quoted cells, below). One case still gets through, since it's just like a real note: a quote
   before a word, closed by a later row's quote after a word, with no readable time between them.
   Refusing every cell that spans lines would close it, and would refuse all notes of several lines.
+- **Should a log whose last line has no line break be refused?** Here it's judged, since many
+  programs save CSV that way. But a log that was cut off in its last number looks the same, so a
+  final reading of 35 that's cut to 3 passes.
+- **Should times have to have a UTC offset?** Here they needn't. But if the clocks go back while the
+  logger is off for an hour, times with no offset show no gap, and the batch can pass.
+- **Should cooling down through the warm band be called a warm hold that's out of order?** Here it
+  is, if it took long enough and the real warm hold is missed. The batch rightly fails, and its short
+  stretches are cited, but the headline blames the order when the hold was only too short.
 
 ## Rules that must always hold
 
