@@ -83,6 +83,50 @@ test "a file that can't be used is named" with scenarios {
   })
 }
 
+const dark_recipe = """
+  melt 45 to 50 for 3m
+  cool 27 to 28 for 3m
+  warm 31 to 32 for 2m
+  ceiling 32.5
+  """
+
+const dark_pass = "46 46 46 46 27.5 27.5 27.5 27.5 31.5 31.5 31.5"
+
+// Makes a log with a reading each minute, and one note, at the given minute.
+fn log_of(temperatures: Str, noted_minute: Size = 0, note: Str = "") -> Text {
+  var log = "batch,time,temperature,note\n"
+  for minute, degrees in temperatures.words().list() {
+    cell = if minute == noted_minute { note } else { "" }
+    log.add("a,2027-01-06 09:{minute.zero_pad(2)},{degrees},{cell}\n")
+  }
+
+  log
+}
+
+fn check_files(recipe: Str, log: Str) -> CommandResult {
+  write_file("recipe", recipe)
+  write_file("log", log)
+  run_command("recipe log")
+}
+
+test "a quoted cell with a line break is refused, even if it's a real note" with scenarios {
+  (minute, note, line) =
+    each((10, "\"stirred\na,9:11,40,bowl 6\"", 12), (1, "\"new beans\nsmell fine\"", 3))
+  with_tool(() => {
+    expect check_files(dark_recipe, log_of(dark_pass, minute, note))
+      == refused("log, line {line}: a quote isn't closed here, and a cell has to stay on one line")
+  })
+}
+
+test "a quoted note on one line, comments and CRLF don't change the report" with scenarios {
+  recipe = "{dark_recipe}\n".replace("\n", " # checked\r\n")
+  log = log_of(dark_pass, 1, `"stirred, scraped, moved to the 6"" bowl"`).replace("\n", "\r\n")
+  with_tool(() => {
+    result = check_files(recipe, log)
+    expect result.exit_code == 0 and result == check_files(dark_recipe, log_of(dark_pass))
+  })
+}
+
 // A reading, and the name of its batch.
 data Row { name: Text, reading: Reading }
 
