@@ -28,7 +28,7 @@ pub fn parse(text: Str) -> List<Batch> {
   // An empty log has no batch that fails, so it would look like a success.
   claim if succeeds { result.size > 0 }
 
-  // No row is lost, repeated, altered or given to another batch.
+  // No row is lost, hidden inside another, repeated, altered or given to another batch.
   claim if succeeds { has_every_row(result, text) }
 
   batches = read_batches(text) catch csv.ParseError(e) {

@@ -1,4 +1,5 @@
 const header = "batch,time,temperature\n"
+const open_quote = "a quote isn't closed here, and a cell has to stay on one line"
 
 // Lists each batch's readings as LINE:SECONDS:TEMPERATURE, with seconds since its first reading.
 fn outline(text: Str) -> Text {
@@ -340,11 +341,6 @@ test "a typed log with two stray quotes is refused, whatever other slips their r
   (opening, closing) = each(("\"", "\""), ("\"", "12\""), ("\"wet", "\""), ("\"wet", "12\""))
   first = each(Slip.all)
   last = each(Slip.all)
-
-  // With words at both quotes and no time between them, it's just like a real note (NOTES.md).
-  has_ditto = opening == "\"" or closing == "\""
-  if not has_ditto and [first, last].any(slip => slip is :bad_time | :no_time) { return }
-
   column = Int(column_choice) % 5
   var draft = Draft { layout }
   draft.add_cells(["batch", "time", "temperature", "note", "cook"])
@@ -352,6 +348,62 @@ test "a typed log with two stray quotes is refused, whatever other slips their r
   for slip in between { draft.add_typed_row(slip, 3, "") }
   draft.add_typed_row(last, column, closing)
   expect parse(draft.finished()) fails InputError { .. }
+}
+
+test "wherever two quotes are put, a log that's accepted has a reading for each line" {
+  row = "wet,a,2027-01-06 09:00,31,Jo\n"
+  middle = each(row, "wet,a,9:00,40,Jo\n")
+  log = "note,batch,time,temperature,cook\n{row}{middle}{row}"
+  for last in 0..=log.size {
+    for first in 0..=last {
+      batches = parse("{log[..first]}\"{log[first..last]}\"{log[last..]}") catch _ { continue }
+      expect batches.flat_map(batch => batch.readings.map(reading => reading.line)) == [2, 3, 4]
+    }
+  }
+}
+
+type RowKind = blank_above | names | blank_below | reading | short_row
+
+// The CSV library finds fault with the last four, and may do so on a later line.
+table Closing  | text: Str {
+  closed       | "\""
+  more_words   | "a,9:11,40,bowl 6\""
+  text_after   | "\"bowl\""
+  bare_quote   | "\",6\" bowl"
+  reopened     | "\",\"bowl"
+  never_closed | ""
+}
+
+test "a line break in any quoted cell is refused, by the line where its quote opens" (
+  layout: Layout,
+  earlier: List<Line>,
+  later: List<Line>,
+  column_choice: u8,
+  has_words: Bool,
+) {
+  kind = each(RowKind.all)
+  var cells: List<Text> = match kind {
+    :blank_above | :blank_below => ["", "", "", ""]
+    :names => ["batch", "time", "temperature", "note"]
+    :reading => ["other", "2027-01-06 09:00", "31", ""]
+    :short_row => ["other", "2027-01-06 09:00"]
+  }
+
+  column = Int(column_choice) % cells.size
+  words: Text = if has_words { "she said \"\"wet\"\"" } else { cells[column] }
+  cells[column] = "\"{words}{each("\n", "\r", "\r\n")}{each(Closing.all).text}"
+
+  var draft = if kind is :blank_above | :names {
+    Draft { layout }
+  } else {
+    Draft.of(layout, earlier)
+  }
+
+  line = draft.next_line
+  draft.add_cells(cells)
+  if kind is :blank_above { draft.add_cells(["batch", "time", "temperature", "note"]) }
+  draft.add_lines(later)
+  expect outline(draft.finished()) == "line {line}: {open_quote}"
 }
 
 table OtherName | text: Str {

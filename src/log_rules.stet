@@ -14,22 +14,30 @@ spec fn has_every_row(batches: [Batch], text: Str) -> Bool {
   }
 }
 
-// The sheet has all of the text's rows in order, read from the columns that the header names.
+// The sheet has all of the text's rows in order, read from the columns that the header names. No
+// row has another line inside it.
 spec fn is_sheet_of(sheet: Sheet, text: Str) -> Bool {
   table = csv.table_of(csv.without_bom(text, true), ',')
   header = sheet.header
   start = sheet.above.size
   table.size == start + 1 + sheet.rows.size
     and (every k, row in sheet.above { csv.has_same_cells([row.cells], [table[k]]) })
-    and (every row in sheet.above { is_blank_row(row) })
+    and (every row in sheet.above { is_blank_row(row) and is_one_line(row.cells) })
     and csv.has_same_cells([header.names], [table[start]])
+    and is_one_line(header.names)
     and is_named(header.names, header.columns.batch, "batch")
     and is_named(header.names, header.columns.time, "time")
     and is_named(header.names, header.columns.temperature, "temperature")
     and (every k, row in sheet.rows { csv.has_same_cells([row.cells], [table[start + 1 + k]]) })
     and (every row in sheet.rows {
-      row.cells.size == header.names.size and is_read(row, header.columns)
+      row.cells.size == header.names.size
+        and is_one_line(row.cells)
+        and is_read(row, header.columns)
     })
+}
+
+spec fn is_one_line(cells: [Text]) -> Bool {
+  every cell in cells { not cell.has('\n') and not cell.has('\r') }
 }
 
 // This column has the name, and no other does.
