@@ -9,12 +9,6 @@
 - **Can a batch be melted again and tempered a second time?** Not under the same name. The spec says
   that a reading above the ceiling fails the batch "even if everything afterward looks perfect", so
   a second try has to be logged as a new batch.
-- **Should a log be refused when a quoted note seems to contain a reading?** Here it is. Two ditto
-  marks (`"`) in a column of notes are valid CSV for one long cell, which would hide a reading that
-  could fail the batch. The cost is that a few real notes of several lines are refused (see the rule
-  on quoted cells, below). One case still gets through, since it's just like a real note: a quote
-  before a word, closed by a later row's quote after a word, with no readable time between them.
-  Refusing every cell that spans lines would close it, and would refuse all notes of several lines.
 - **Should a log whose last line has no line break be refused?** Here it's judged, since many
   programs save CSV that way. But a log that was cut off in its last number looks the same, so a
   final reading of 35 that's cut to 3 passes.
@@ -37,6 +31,8 @@
 6. The report points to the readings responsible, by their lines in my log.
 7. A line that can't be understood is never skipped or guessed at, since it may be the one that
    fails the batch.
+8. In a log that's accepted, every line below the header is blank or is exactly one reading. No line
+   is hidden inside another.
 
 ## Other rules
 
@@ -59,10 +55,9 @@
   first row that isn't. Below it, a line with too few or too many cells is refused, even if it has
   only spaces. So is a log with no readings.
 - A log with two batch, time or temperature columns is refused. Other columns may share a name.
-- A quoted cell may span lines, unless it looks as if it has swallowed a row: it has two or more
-  commas, and either begins or ends with a comma or a line break, as it would at a ditto mark, or
-  has a date and time between commas or line breaks. Then the log is refused. A note in the last
-  column may still end with a line break.
+- A log is refused if a quoted cell holds an LF or a CR, in any row or column, even if it's a real
+  note. The message names the line where the quote opens, as it does if the quote is never closed.
+  If an earlier line has a fault too, that's the one that's named.
 - A recipe's lines may come in any order, and each only once. It's refused if a band is upside down,
   max-gap is zero, or the ceiling is below the whole warm band. If the ceiling is inside that band,
   the ceiling wins. A hold of 0s needs one reading in the band.

@@ -39,10 +39,11 @@ long as the log uses the same.
     good,2027-01-06 09:00,41.0
     good,2027-01-06 09:01,45.5
 
-It's a CSV file in UTF-8, with these columns in any order. Other columns are ignored. Batches may be
-interleaved, but each one's readings have to be in time order. A time may have seconds, and then a
-UTC offset too, as in `2027-01-06T09:00:30+01:00`. A line that can't be understood stops the check,
-with its line number, and no batch is judged.
+It's a CSV file in UTF-8, with these columns in any order. Other columns are ignored. A cell may be
+quoted, but has to stay on one line. Batches may be interleaved, but each one's readings have to be
+in time order. A time may have seconds, and then a UTC offset too, as in
+`2027-01-06T09:00:30+01:00`. A line that can't be understood stops the check, with its line number,
+and no batch is judged.
 
 ## When a batch passes
 
@@ -62,6 +63,7 @@ Of any log that's accepted:
   from its own cells. A batch has no other readings, and only a row of blank cells is skipped.
 - It has just one batch, time and temperature column, and each row below the header has as many
   cells as the header.
+- No cell holds an LF or a CR, even in the header or a blank row.
 - A batch's readings are in time order.
 
 Of any batch, under any recipe:
@@ -94,7 +96,7 @@ and a ceiling that isn't below the whole warm band.
 |-|-|
 | Each reading's line number, what a time's text means, which names are the same, the order of the batches, and that a good log is accepted | Generated logs are read back and compared, reading by reading |
 | That a bad line is refused by its number | Bad rows are put anywhere in generated logs. A log with one damaged byte has to be refused, or judged with every line counted |
-| That stray quotes don't hide a row, since the proof takes the rows as the CSV library finds them | Generated logs with two stray quotes, in rows that have other slips too. NOTES.md has the one case that gets through |
+| That each row is one line of the file, since the proof takes the rows as the CSV library finds them, and that an open quote is refused by its own line | Two quotes are put at every pair of places in a log, and in generated rows that have other slips too. A line break is put in any cell of any kind of row |
 | That a recipe's numbers are the ones in its file, and that a good recipe is accepted | Generated recipes are read back |
 | Which near misses are shown, that each overheating is cited by its highest reading, the rest of the ceiling's finding, and all of the printed words and numbers | Every line of the report is compared with a slow model (src/model.tests), under generated recipes, and on every short ending of each phase |
 | That main hands the two files to the proved parts, and the exit code for each outcome | The same comparison, through the whole command, and scripts that run the built program |

@@ -11,7 +11,7 @@ import ./recipes { Temperature }
 
 part log_rules
 
-const cell_ends = ascii_set(",\n")
+const line_breaks = ascii_set("\n\r")
 
 data Columns { batch: Size, time: Size, temperature: Size }
 
@@ -31,10 +31,7 @@ pub fn parse(text: Str) -> List<Batch> {
   // No row is lost, hidden inside another, repeated, altered or given to another batch.
   claim if succeeds { has_every_row(result, text) }
 
-  batches = read_batches(text) catch csv.ParseError(e) {
-    fail InputError { line: e.line, message: "{e.kind.message()}" }
-  }
-
+  batches = read_batches(text) catch csv.ParseError(e) { fail explain_csv_error(text, e) }
   if batches.is_empty() { fail InputError { message: "the log has no readings" } }
   batches
 }
@@ -54,15 +51,15 @@ fn read_batches(text: Str) -> List<Batch> {
     invariant above.size <= whole.size
       and csv.table_of(reader.remaining(), ',') == whole[above.size..]
     invariant every k, row in above { csv.has_same_cells([row.cells], [whole[k]]) }
-    invariant every row in above { is_blank_row(row) }
+    invariant every row in above { is_blank_row(row) and is_one_line(row.cells) }
 
     if not reader.next() { fail missing_column("batch") }
+    refuse_line_breaks(reader.row, reader.line)
     if not reader.row.all(cell => cell.is_blank()) { break }
     spec above = above + [Row { cells: reader.row, entry: none }]
   }
 
   header = reader.row
-  refuse_hidden_rows(header, reader.line)
   columns = Columns {
     batch: find_column(header, "batch", reader.line),
     time: find_column(header, "time", reader.line),
@@ -80,7 +77,9 @@ fn read_batches(text: Str) -> List<Batch> {
     invariant rows.size <= table.size
       and csv.table_of(reader.remaining(), ',') == table[rows.size..]
     invariant every k, row in rows { csv.has_same_cells([row.cells], [table[k]]) }
-    invariant every row in rows { row.cells.size == header.size and is_read(row, columns) }
+    invariant every row in rows {
+      row.cells.size == header.size and is_one_line(row.cells) and is_read(row, columns)
+    }
 
     // Each batch has exactly the readings of its own rows so far.
     invariant every key: Text {
@@ -94,6 +93,7 @@ fn read_batches(text: Str) -> List<Batch> {
 
     invariant every key, open in by_name { batch_key(open.batch.name) == key }
 
+    refuse_line_breaks(reader.row, reader.line)
     if reader.row.size != header.size {
       fail csv.ParseError { line: reader.line, kind: :wrong_cell_count }
     }
@@ -104,7 +104,6 @@ fn read_batches(text: Str) -> List<Batch> {
       continue
     }
 
-    refuse_hidden_rows(reader.row, reader.line)
     entry = read_entry(reader.row, columns, reader.line)
     spec rows = rows + [Row { cells: reader.row, entry }]
     add_entry(edit by_name, entry)
@@ -146,29 +145,31 @@ fn missing_column(name: Str) -> InputError {
   }
 }
 
-fn refuse_hidden_rows(cells: [Text], line: Size) {
-  for column, cell in cells {
-    if has_swallowed_row(cell, is_last_column: column == cells.size - 1) {
-      fail InputError {
-        line,
-        message: "a quote here isn't closed until a later line, and hides a reading",
-      }
-    }
-  }
+// Two stray quotes, such as ditto marks, make one cell of all the rows between them. That's valid
+// CSV, and nothing can tell it from a note of several lines.
+fn refuse_line_breaks(cells: [Text], line: Size) {
+  claim succeeds == is_one_line(cells)
+
+  if cells.any(cell => cell.find_in(line_breaks) is not none) { fail open_quote(line) }
 }
 
-// Two stray quotes, such as ditto marks, make one cell of everything between them. That's valid
-// CSV, but the cell has a row's line break, and at least the two commas that any reading has.
-fn has_swallowed_row(cell: Str, is_last_column: Bool) -> Bool {
-  if not cell.has('\n') or cell.count(",") < 2 { return false }
+// The CSV library reads on past an open quote, so what it finds wrong may be many lines below it.
+fn explain_csv_error(text: Str, error: csv.ParseError) -> InputError {
+  for index, line in text.lines().first_items(error.line) {
+    if leaves_quote_open(line.cut('\r').0) { return open_quote(index + 1) }
+  }
 
-  // A ditto mark leaves a blank part at its end of the cell, whatever the rows hold. But a quote
-  // that has a whole line to itself isn't in a row, and just closes a note.
-  parts = cell.split_in(cell_ends).list()
-  is_closed_alone = is_last_column and cell.ends_with("\n")
-  parts[0].is_blank()
-    or (parts[parts.size - 1].is_blank() and not is_closed_alone)
-    or parts.any(part => parse_timestamp(part.trim()) is not none)
+  InputError { line: error.line, message: "{error.kind.message()}" }
+}
+
+fn leaves_quote_open(line: Str) -> Bool {
+  if not line.has('"') { return false }
+  _ = csv.rows(line, ',') catch e { return e.kind == :unclosed_quote }
+  false
+}
+
+fn open_quote(line: Size) -> InputError {
+  InputError { line, message: "a quote isn't closed here, and a cell has to stay on one line" }
 }
 
 fn read_entry(cells: [Text], columns: Columns, line: Size) -> Entry {

@@ -1,5 +1,5 @@
 const header = "batch,time,temperature\n"
-const open_quote = "a quote isn't closed here, and a cell has to stay on one line"
+const one_line_only = "a quote isn't closed here, and a cell has to stay on one line"
 
 // Lists each batch's readings as LINE:SECONDS:TEMPERATURE, with seconds since its first reading.
 fn outline(text: Str) -> Text {
@@ -30,8 +30,8 @@ test "batches may be interleaved, and a name's case doesn't matter" {
 
 test "a spreadsheet's export is read, and its lines keep their numbers" {
   text = "\u{feff}Temperature, Note ,TIME,Batch\r\n"
-    + "46,\"stirred,\r\nslowly\",2027-01-06 09:00,a\r\n\r\n,,,\r\n 47 ,, 2027-01-06 09:01 ,a"
-  expect outline(text) == "a 2:0:46 6:60:47"
+    + "46,\"stirred, slowly\",2027-01-06 09:00,a\r\n\r\n,,,\r\n 47 ,, 2027-01-06 09:01 ,a"
+  expect outline(text) == "a 2:0:46 5:60:47"
 }
 
 test "a pair of ditto marks can't hide a reading inside a note" {
@@ -43,8 +43,7 @@ test "a pair of ditto marks can't hide a reading inside a note" {
     "\nbatch,time,temperature,\"\na,2027-01-06 09:00,99,\"\na,2027-01-06 09:01,31,\n",
   )
 
-  expect outline(text)
-    == "line 2: a quote here isn't closed until a later line, and hides a reading"
+  expect outline(text) == "line 2: {one_line_only}"
 }
 
 test "stray quotes can't hide a reading when one of their rows has a slip in it too" {
@@ -55,20 +54,22 @@ test "stray quotes can't hide a reading when one of their rows has a slip in it 
     "a,2027-01-06 09:00,31,\"glossy\na,2027-01-06 09:01,99,tray 12\",Jo\n",
   )
 
-  expect outline("batch,time,temperature,note,cook\n{rows}")
-    == "line 2: a quote here isn't closed until a later line, and hides a reading"
+  expect outline("batch,time,temperature,note,cook\n{rows}") == "line 2: {one_line_only}"
 }
 
-test "a note may have line breaks, commas and times, if it doesn't look like a row" {
+test "a note may have commas and times, but no line break" {
   note = each(
     "slow,\nthen fast, then slow, then done",
     "added 20g of seed, stirred,\nthen trays 1, 2, 3",
     "stirred, slowly\n",
     "added seed, stirred,\nthen rested, twice\n",
     "moved\n2027-01-06 09:00",
-    "a,2027-01-06 09:00,31,",
+    "a,2027-01-06 09:00,31,\n",
   )
-  expect outline("batch,time,temperature,note\na,2027-01-06 09:00,31,\"{note}\"") == "a 2:0:31"
+
+  log = "batch,time,temperature,note\na,2027-01-06 09:00,31,"
+  expect outline("{log}\"{note}\"") == "line 2: {one_line_only}"
+  expect outline("{log}\"{note.replace("\n", "")}\"") == "a 2:0:31"
 }
 
 test "times may cross midnight, tie, have fractions or change their offset" {
@@ -115,6 +116,17 @@ test "a row that lacks a name, or has too few or too many cells, is refused" {
     == "line 2: a row has a different number of cells than the header"
 }
 
+test "any other fault in the CSV has its own message, even with an open quote below it" {
+  (cell, message) = each(
+    (`3"1`, "an unquoted cell contains a quote"),
+    (`"3"1`, "there's text after a cell's closing quote"),
+    ("\"31\"\r\"", "a CR isn't followed by an LF"),
+  )
+
+  expect outline("{header}\"a\",2027-01-06 09:00,31\n\na,2027-01-06 09:01,{cell}\n\"a\n")
+    == "line 4: {message}"
+}
+
 test "a log needs each column once, and a reading" {
   advice = "begin it with the line batch,time,temperature"
   expect outline("") == "the log has no batch column: {advice}"
@@ -156,7 +168,8 @@ test "no character that can't be seen makes a second batch, or counts as a name"
 test "no kind or amount of space between a name's words makes a second batch" {
   for space in chars_where(c => c.is_space()) {
     for name in ["dark{space}2", "dark {space}2"] {
-      expect two_names("dark 2", name) == "dark 2 2:0:1 3:60:2"
+      expect two_names("dark 2", name)
+        == if space is '\n' | '\r' { "line 3: {one_line_only}" } else { "dark 2 2:0:1 3:60:2" }
     }
   }
 }
@@ -173,11 +186,10 @@ table Maker | spellings: [Str; 3]                  | zone: Str {
   plain     | ["cafe", "Cafe", "CAFE"]             | "-05:30"
 }
 
-table Note  | cell: Str                  | line_breaks: Int {
-  empty     | ""                         | 0
-  number    | "99"                       | 0
-  quotation | "\"she said \"\"a,b\"\"\"" | 0
-  long      | "\"one\n\ntwo\r\nthree\""  | 3
+table Note  | cell: Str {
+  empty     | ""
+  number    | "99"
+  quotation | "\"she said \"\"a,b\"\"\""
 }
 
 type Dressing = bare | padded | quoted
@@ -268,7 +280,6 @@ fn Draft.add_sample(edit self, sample: Sample) {
   })
 
   @add_cells(dressed + ["{sample.note.cell}"])
-  @next_line += sample.note.line_breaks
 }
 
 fn Draft.finished(self) -> Text {
@@ -403,7 +414,7 @@ test "a line break in any quoted cell is refused, by the line where its quote op
   draft.add_cells(cells)
   if kind is :blank_above { draft.add_cells(["batch", "time", "temperature", "note"]) }
   draft.add_lines(later)
-  expect outline(draft.finished()) == "line {line}: {open_quote}"
+  expect outline(draft.finished()) == "line {line}: {one_line_only}"
 }
 
 table OtherName | text: Str {
