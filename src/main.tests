@@ -127,6 +127,34 @@ test "a quoted note on one line, comments and CRLF don't change the report" with
   })
 }
 
+test "a short warm hold isn't blamed on the order, though the batch cooled through that band"
+    with scenarios {
+  log = log_of("46 46 46 46 38 32 31.5 31 29 27.5 27.5 27.5 27.5 31.5 31.5")
+  with_tool(() => {
+    result = check_files(dark_recipe, log)
+    expect result.exit_code == 1
+    expect result.stdout.lines()[7..11] == [
+      "  warm     FAILED  never held at 31 to 32 for 2m without a break after the cool hold",
+      "      line 7   2027-01-06 09:05  32    too early: the previous hold is only complete at line 14",
+      "      line 15  2027-01-06 09:13  31.5  stretch 1 of 1 begins",
+      "      line 16  2027-01-06 09:14  31.5  stretch 1 of 1 lasts 1m, which is 1m short, and the readings end",
+    ]
+  })
+}
+
+test "a cool hold that only came before the melt hold is missing after it" with scenarios {
+  log = log_of("27.5 27.5 27.5 27.5 46 46 46 46 31.5 31.5 31.5")
+  with_tool(() => {
+    result = check_files(dark_recipe, log)
+    expect result.exit_code == 1
+    expect result.stdout.lines()[4..7] == [
+      "  cool     FAILED  never held at 27 to 28 for 3m without a break after the melt hold",
+      "      line 2   2027-01-06 09:00  27.5  too early: the previous hold is only complete at line 9",
+      "      line 10  2027-01-06 09:08  31.5  closest reading, still above the band",
+    ]
+  })
+}
+
 // A reading, and the name of its batch.
 data Row { name: Text, reading: Reading }
 
