@@ -103,7 +103,8 @@ fn add_phase(
   }
 
   if found.first() is some(early) {
-    lines.push("{name} FAILED {goal}, but out of order")
+    previous = if name == "cool" { "melt" } else { "cool" }
+    lines.push("{name} FAILED never {goal} without a break after the {previous} hold")
     note = "too early: the previous hold is only complete at line {readings[start - 1].line}"
     lines.push(cite(readings[early.first], note))
   } else {

@@ -114,6 +114,7 @@ test "every short ending of each phase is reported as the model would report it"
     ("20", ["46", "- 47", "44", "51", "53"]),
     ("27 27 27 46 46 46", ["27", "- 28", "26", "29", "33"]),
     ("46 46 46 27 27 27", ["31", "- 32", "30", "33", "35"]),
+    ("46 46 46 32 31 27 27 27", ["31", "- 32", "30", "33", "35"]),
   )
 
   for ending in continuations(choices, 6) {
