@@ -14,9 +14,6 @@
   final reading of 35 that's cut to 3 passes.
 - **Should times have to have a UTC offset?** Here they needn't. But if the clocks go back while the
   logger is off for an hour, times with no offset show no gap, and the batch can pass.
-- **Should cooling down through the warm band be called a warm hold that's out of order?** Here it
-  is, if it took long enough and the real warm hold is missed. The batch rightly fails, and its short
-  stretches are cited, but the headline blames the order when the hold was only too short.
 
 ## Rules that must always hold
 
@@ -63,7 +60,9 @@
   the ceiling wins. A hold of 0s needs one reading in the band.
 - For a missed hold, the report shows the three longest stretches, or the closest reading if there
   were none. The phases after it aren't judged.
-- A missed hold is called out of order if the batch had such a hold that began too early.
+- If a batch had a missed phase's hold, but it began too early, the headline ends "after the melt
+  hold" or "after the cool hold", and that hold's first reading is cited as too early. No headline
+  blames the order, since every batch cools through the warm band.
 - Each run of readings above the ceiling is cited once, by its highest reading. A long gap is cited
   by the reading that ends it. Where readings or stretches tie, the report cites the earliest.
 - Control characters in a batch's name are shown as �, so a name can't forge a line of the report.

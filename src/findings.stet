@@ -79,15 +79,15 @@ pub fn explain(batch: Batch, recipe: Recipe, verdict: Verdict) -> List<Finding> 
 
   readings = batch.readings
   melt = explain_phase(batch, "melt", recipe.melt, recipe.max_gap, none, verdict.melt)
-  cool = if verdict.melt is none {
-    not_reached("cool", "melt")
+  cool = if verdict.melt is some(melted) {
+    explain_phase(batch, "cool", recipe.cool, recipe.max_gap, ("melt", melted), verdict.cool)
   } else {
-    explain_phase(batch, "cool", recipe.cool, recipe.max_gap, verdict.melt, verdict.cool)
+    not_reached("cool", "melt")
   }
 
   cooled = verdict.cool
     else return [melt, cool, not_reached("warm", "cool"), not_reached("ceiling", "cool")]
-  warm = explain_phase(batch, "warm", recipe.warm, recipe.max_gap, cooled, verdict.warm)
+  warm = explain_phase(batch, "warm", recipe.warm, recipe.max_gap, ("cool", cooled), verdict.warm)
   var findings: List<Finding> = [melt, cool, warm]
   if not verdict.too_hot.is_empty() {
     findings.push(explain_too_hot(readings, recipe.ceiling, verdict.too_hot))
@@ -110,7 +110,7 @@ fn explain_phase(
   subject: Str,
   phase: Phase,
   max_gap: Duration,
-  previous_hold: Span?,
+  previous_hold: (Str, Span)?,  // with the name of its phase
   hold: Span?,
 ) -> Finding {
   readings = batch.readings
@@ -122,10 +122,11 @@ fn explain_phase(
   }
 
   var citations = List<Citation>(), summary = "never {goal} without a break", start = 0
-  if previous_hold is some(previous) {
+  if previous_hold is some((previous_name, previous)) {
     start = previous.last + 1
     if first_hold(batch, phase, max_gap, 0) is some(early) {
-      summary = "{goal}, but out of order"
+      // This needn't be a mistake in the order, since every batch cools through the warm band.
+      summary.add(" after the {previous_name} hold")
       note = "too early: the previous hold is only complete at line {readings[previous.last].line}"
       citations.push(Citation { reading: readings[early.first], note })
     }

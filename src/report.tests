@@ -83,7 +83,7 @@ test "a band that was never reached shows the closest reading after the previous
 
 test "a hold that came too early is pointed out" {
   expect failure_of("46 46 46 31 31 27 27 27 29") == [
-    "warm     FAILED  held at 31 to 32 for 1m, but out of order",
+    "warm     FAILED  never held at 31 to 32 for 1m without a break after the cool hold",
     "line 5   180s  31  too early: the previous hold is only complete at line 9",
     "line 10  480s  29  closest reading, still below the band",
   ]
