@@ -155,6 +155,13 @@ test "a cool hold that only came before the melt hold is missing after it" with 
   })
 }
 
+test "a lone CR can't let a comment swallow the max-gap line" with scenarios {
+  with_tool(() => {
+    expect check_files("{dark_recipe} # dark\rmax-gap 30s\n", log_of(dark_pass))
+      == refused("recipe, line 4: U+000D could hide a line here: end each line with LF or CR LF")
+  })
+}
+
 // A reading, and the name of its batch.
 data Row { name: Text, reading: Reading }
 
