@@ -16,8 +16,10 @@ fn dark_with(line: Size, replacement: Str) -> Text {
   lines.join("\n")
 }
 
-fn refusal(line: Size, replacement: Str) -> Text {
-  _ = parse(dark_with(line, replacement)) catch e {
+fn refusal(line: Size, replacement: Str) -> Text { refusal_of(dark_with(line, replacement)) }
+
+fn refusal_of(text: Str) -> Text {
+  _ = parse(text) catch e {
     return if e.line is some(at) { "{at}: {e.message}" } else { e.message }
   }
 
@@ -114,6 +116,56 @@ test "any recipe reads back as it was written, with its lines in any order" (
   var rng = random.new(seed)
   rng.shuffle(edit lines)
   expect parse(lines.join("\n")) == recipe
+}
+
+// Everything that Unicode counts as the end of a line, and so an editor may show as one.
+table LineEnd         | text: Str  | refused_as: Str {
+  lf                  | "\n"       | ""
+  crlf                | "\r\n"     | ""
+  cr                  | "\r"       | "U+000D"
+  cr_crlf             | "\r\r\n"   | "U+000D"
+  vertical_tab        | "\u{b}"    | "U+000B"
+  form_feed           | "\u{c}"    | "U+000C"
+  next_line           | "\u{85}"   | "U+0085"
+  line_separator      | "\u{2028}" | "U+2028"
+  paragraph_separator | "\u{2029}" | "U+2029"
+}
+
+test "however a line ends, every setting that an editor shows is read, or the recipe is refused" (
+  seed: u64,
+  is_crlf: Bool,
+) {
+  var lines = dark_with(5, "max-gap 30s\n\n# Dark").lines().map(line => "{line}")
+  var rng = random.new(seed)
+  rng.shuffle(edit lines)
+  at = each(0..lines.size)
+  comment = each("", " # café")
+  end = each(LineEnd.all)
+
+  var text = ""
+  for index, line in lines {
+    // An LF straight after a lone CR would make a CR LF of it.
+    usual_end = if is_crlf or line.is_empty() { "\r\n" } else { "\n" }
+    text.add(if index == at { "{line}{comment}{end.text}" } else { "{line}{usual_end}" })
+  }
+
+  if end.refused_as.is_empty() {
+    expect parse(text) == Recipe { ..dark, max_gap: 30s }
+  } else {
+    expect refusal_of(text)
+      == "{at + 1}: {end.refused_as} could hide a line here: end each line with LF or CR LF"
+  }
+}
+
+test "a comment may hold any character that doesn't end a line" {
+  var comment = ""
+  for code in u32(0)..0x11_0000 {
+    if Char.of(code) is some(c) and not LineEnd.all.any(end => end.text == "{c}") {
+      comment.push_char(c)
+    }
+  }
+
+  expect parse(dark_with(4, "ceiling 32.5 #{comment}")) == dark
 }
 
 // max-gap is the one line that could be skipped without being missed.
