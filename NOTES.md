@@ -30,6 +30,7 @@
    fails the batch.
 8. In a log that's accepted, every line below the header is blank or is exactly one reading. No line
    is hidden inside another.
+9. No setting on a line of its own in my recipe is silently ignored.
 
 ## Other rules
 
@@ -55,6 +56,9 @@
 - A log is refused if a quoted cell holds an LF or a CR, in any row or column, even if it's a real
   note. The message names the line where the quote opens, as it does if the quote is never closed.
   If an earlier line has a fault too, that's the one that's named.
+- Lines end with LF or CR LF, and are counted by LF. Either file is refused for a CR with no LF after
+  it. A recipe is also refused for a vertical tab, a form feed, U+0085, U+2028 or U+2029, even in a
+  comment, since an editor may show those as line breaks.
 - A recipe's lines may come in any order, and each only once. It's refused if a band is upside down,
   max-gap is zero, or the ceiling is below the whole warm band. If the ceiling is inside that band,
   the ceiling wins. A hold of 0s needs one reading in the band.

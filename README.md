@@ -97,7 +97,7 @@ and a ceiling that isn't below the whole warm band.
 | Each reading's line number, what a time's text means, which names are the same, the order of the batches, and that a good log is accepted | Generated logs are read back and compared, reading by reading |
 | That a bad line is refused by its number | Bad rows are put anywhere in generated logs. A log with one damaged byte has to be refused, or judged with every line counted |
 | That each row is one line of the file, since the proof takes the rows as the CSV library finds them, and that an open quote is refused by its own line | Two quotes are put at every pair of places in a log, and in generated rows that have other slips too. A line break is put in any cell of any kind of row |
-| That a recipe's numbers are the ones in its file, and that a good recipe is accepted | Generated recipes are read back |
+| That a recipe's numbers are the ones in its file, that a comment hides no line, and that a good recipe is accepted | Generated recipes are read back. Each line is ended with every kind of line break |
 | Which near misses are shown, that each overheating is cited by its highest reading, the rest of the ceiling's finding, and all of the printed words and numbers | Every line of the report is compared with a slow model (src/model.tests), under generated recipes, and on every short ending of each phase |
 | That main hands the two files to the proved parts, and the exit code for each outcome | The same comparison, through the whole command, and scripts that run the built program |
 

@@ -48,6 +48,7 @@ pub fn parse(text: Str) -> Recipe {
 fn read_entries(text: Str) -> Map<Text, Entry> {
   var entries = Map<Text, Entry>()
   for index, line in text.trim_prefix("\u{feff}").lines() {
+    refuse_line_breaks(line, index + 1)
     (content, _comment) = line.cut('#')
     words: List<Text> = content.words().map(word => "{word}")
     if words.is_empty() { continue }
@@ -66,6 +67,19 @@ fn read_entries(text: Str) -> Map<Text, Entry> {
   }
 
   entries
+}
+
+// An editor may show any of these as a new line, but a comment would run on past it.
+fn refuse_line_breaks(text: Str, line: Size) {
+  for c in text.chars {
+    if c is '\r' | '\u{b}' | '\u{c}' | '\u{85}' | '\u{2028}' | '\u{2029}' {
+      code = Int(c).hex(4).upper_ascii()
+      fail InputError {
+        line,
+        message: "U+{code} could hide a line here: end each line with LF or CR LF",
+      }
+    }
+  }
 }
 
 fn required(entries: Map<Text, Entry>, keyword: Str) -> Entry {
