@@ -162,6 +162,18 @@ test "a lone CR can't let a comment swallow the max-gap line" with scenarios {
   })
 }
 
+test "a ceiling below the whole cool band is refused, but one at its lower end isn't"
+    with scenarios {
+  with_tool(() => {
+    expect check_files(dark_recipe.replace("27 to 28", "80 to 82"), log_of(dark_pass))
+      == refused("recipe, line 4: the ceiling is below the whole cool band, so no batch could pass")
+
+    log = log_of(dark_pass.replace("27.5", "32.5"))
+    result = check_files(dark_recipe.replace("27 to 28", "32.5 to 33"), log)
+    expect result.exit_code == 0 and headlines(result) == ["PASS  a", "1 batch: 1 passed, 0 failed"]
+  })
+}
+
 // A reading, and the name of its batch.
 data Row { name: Text, reading: Reading }
 
