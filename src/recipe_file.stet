@@ -22,6 +22,7 @@ pub fn parse(text: Str) -> Recipe {
     (every phase in [result.melt, result.cool, result.warm] {
       phase.low <= phase.high and phase.hold >= 0s
     })
+      and result.ceiling >= result.cool.low
       and result.ceiling >= result.warm.low
       and result.max_gap > 0s
   }

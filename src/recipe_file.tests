@@ -1,5 +1,6 @@
 import random
-import ./samples { dark }
+import ./samples { batch_of, dark }
+import ./verdicts { judge }
 
 const dark_lines: [Str] = [
   "melt 45 to 50 for 2m",
@@ -87,6 +88,32 @@ fn Band.phase(self) -> Phase {
 fn phase_line(keyword: Str, phase: Phase) -> Text {
   seconds = phase.hold.seconds()
   "{keyword} {phase.low} to {phase.high} for {seconds / 60}m{seconds % 60}s"
+}
+
+fn small_phase() -> Phase { Phase { low: each(1, 2, 3), high: each(1, 2, 3), hold: 1m } }
+
+// The bands and the ceiling lie in every order, with ties, and so do the batches' three holds.
+test "a recipe is accepted exactly when some batch could pass it" {
+  recipe = Recipe {
+    ..dark,
+    melt: small_phase(),
+    cool: small_phase(),
+    warm: small_phase(),
+    ceiling: each(0, 1, 2, 3),
+  }
+
+  levels = ["1 1", "2 2", "3 3"]
+  can_pass = levels.any(melt => levels.any(cool => levels.any(warm => {
+    judge(batch_of("{melt} {cool} {warm}"), recipe).passed()
+  })))
+
+  lines: List<Text> = [
+    phase_line("melt", recipe.melt),
+    phase_line("cool", recipe.cool),
+    phase_line("warm", recipe.warm),
+    "ceiling {recipe.ceiling}",
+  ]
+  expect (refusal_of(lines.join("\n")) == "accepted") == can_pass
 }
 
 test "any recipe reads back as it was written, with its lines in any order" (
