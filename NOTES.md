@@ -60,8 +60,9 @@
   it. A recipe is also refused for a vertical tab, a form feed, U+0085, U+2028 or U+2029, even in a
   comment, since an editor may show those as line breaks.
 - A recipe's lines may come in any order, and each only once. It's refused if a band is upside down,
-  max-gap is zero, or the ceiling is below the whole warm band. If the ceiling is inside that band,
-  the ceiling wins. A hold of 0s needs one reading in the band.
+  max-gap is zero, or the ceiling is below the whole cool band or the whole warm band. The ceiling
+  may be inside either band, even at its lower end, and still applies. A hold of 0s needs one
+  reading in the band.
 - For a missed hold, the report shows the three longest stretches, or the closest reading if there
   were none. The phases after it aren't judged.
 - If a batch had a missed phase's hold, but it began too early, the headline ends "after the melt

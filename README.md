@@ -88,7 +88,7 @@ Of the findings, which the report is printed from:
 
 Also, once the report is written, the command's outcome is success exactly when every batch passes.
 And a recipe that's accepted has no band upside down, no negative hold time, a max-gap above zero,
-and a ceiling that isn't below the whole warm band.
+and a ceiling that isn't below the whole cool band or the whole warm band.
 
 ### Only tested
 
@@ -98,6 +98,7 @@ and a ceiling that isn't below the whole warm band.
 | That a bad line is refused by its number | Bad rows are put anywhere in generated logs. A log with one damaged byte has to be refused, or judged with every line counted |
 | That each row is one line of the file, since the proof takes the rows as the CSV library finds them, and that an open quote is refused by its own line | Two quotes are put at every pair of places in a log, and in generated rows that have other slips too. A line break is put in any cell of any kind of row |
 | That a recipe's numbers are the ones in its file, that a comment hides no line, and that a good recipe is accepted | Generated recipes are read back. Each line is ended with every kind of line break |
+| That some batch could pass a recipe that's accepted | Recipes with their bands and ceiling in every order are tried on batches |
 | Which near misses are shown, that each overheating is cited by its highest reading, the rest of the ceiling's finding, and all of the printed words and numbers | Every line of the report is compared with a slow model (src/model.tests), under generated recipes, and on every short ending of each phase |
 | That main hands the two files to the proved parts, and the exit code for each outcome | The same comparison, through the whole command, and scripts that run the built program |
 

@@ -37,6 +37,11 @@ pub fn parse(text: Str) -> Recipe {
     fail ceiling_entry.error("the ceiling is below the whole warm band, so no batch could pass")
   }
 
+  // The ceiling already applies to the reading that completes the cool hold.
+  if ceiling < cool.low {
+    fail ceiling_entry.error("the ceiling is below the whole cool band, so no batch could pass")
+  }
+
   max_gap = if entries.get("max-gap") is some(entry) {
     read_max_gap(entry)
   } else {

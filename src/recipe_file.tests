@@ -128,7 +128,7 @@ test "any recipe reads back as it was written, with its lines in any order" (
     melt: melt.phase(),
     cool: cool.phase(),
     warm: warm.phase(),
-    ceiling: Temperature.units(Int(warm.low) + headroom),
+    ceiling: Temperature.units(Int(max(cool.low, warm.low)) + headroom),
     max_gap: if gap_ms is some(ms) { Duration.from_ms(Int(ms) + 1) } else { 90s },
   }
 
