@@ -2,18 +2,10 @@
 
 ## Open questions
 
-- **Should a long gap after the cooling hold fail the batch, even if no hold spans it?** Here it
-  does, up to the batch's last reading. The chocolate could have gone over the ceiling unseen, and
-  a pass would take the gap as proof that it didn't. The looser reading of the spec is that a gap
-  only breaks a hold.
-- **Can a batch be melted again and tempered a second time?** Not under the same name. The spec says
-  that a reading above the ceiling fails the batch "even if everything afterward looks perfect", so
-  a second try has to be logged as a new batch.
-- **Should a log whose last line has no line break be refused?** Here it's judged, since many
-  programs save CSV that way. But a log that was cut off in its last number looks the same, so a
-  final reading of 35 that's cut to 3 passes.
-- **Should times have to have a UTC offset?** Here they needn't. But if the clocks go back while the
-  logger is off for an hour, times with no offset show no gap, and the batch can pass.
+- **Should a log be refused for the other line breaks that a recipe is refused for?** Here only LF
+  and CR break a line of a log, as the owner specified. So a quoted cell may hold a vertical tab, a
+  form feed, U+0085, U+2028 or U+2029. If an editor shows one as a new line, what follows it in the
+  cell could look like a reading, and isn't judged.
 
 ## Rules that must always hold
 
@@ -37,12 +29,15 @@
 - A hold is complete at the first reading that reaches its time, even if the batch stays in the band
   for longer. The next phase's hold can begin at the following reading, so no reading counts twice.
 - Time in the cool band before the melt hold is complete doesn't count, and doesn't start the ceiling.
+- A long gap at any time after the cool hold fails the batch, up to its last reading, even if no
+  hold spans the gap.
+- A second tempering needs a new batch name. Under the old one, melting it again is an overheating.
 - What happens between holds doesn't matter, apart from the ceiling. Nor does cooling off after the
   warm hold.
 - Readings with the same time are taken in the log's order, and add no time to a hold.
-- Times with no offset are taken at face value. If the clocks go forward during a batch, that's a
-  long gap, and if they go back, the log is refused once a time is out of order. A batch can't mix
-  times that have an offset with times that don't.
+- Times needn't have a UTC offset, and without one they're taken at face value. If the clocks go
+  forward during a batch, that's a long gap, and if they go back, the log is refused once a time is
+  out of order. A batch can't mix times that have an offset with times that don't.
 - Batch names are the same batch if they differ only in case, in the spaces around them, in the kind
   or number of spaces between their words, or in characters that can't be seen, such as a byte-order
   mark. A name with nothing to see is refused. The report lists batches in the order that they first
@@ -52,6 +47,7 @@
 - An empty line in a log is skipped, and so is a row whose cells are all blank. The header is the
   first row that isn't. Below it, a line with too few or too many cells is refused, even if it has
   only spaces. So is a log with no readings.
+- A log whose last line has no line break is judged.
 - A log with two batch, time or temperature columns is refused. Other columns may share a name.
 - A log is refused if a quoted cell holds an LF or a CR, in any row or column, even if it's a real
   note. The message names the line where the quote opens, as it does if the quote is never closed.

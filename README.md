@@ -45,6 +45,13 @@ in time order. A time may have seconds, and then a UTC offset too, as in
 `2027-01-06T09:00:30+01:00`. A line that can't be understood stops the check, with its line number,
 and no batch is judged.
 
+Two faults in a log can let a bad batch pass:
+
+- **A log that was cut off in its last number can't be detected.** The last line needn't end with a
+  line break, so a final 35 that was cut to 3 is read as 3.
+- **Without UTC offsets, a dropout while the clocks go back can go unseen.** If the logger is off
+  for the hour that's repeated, its times show no gap.
+
 ## When a batch passes
 
 - It has a melt hold, then a cool hold, then a warm hold. A hold is a run of readings that are all
