@@ -2,10 +2,7 @@
 
 ## Open questions
 
-- **Should a log be refused for the other line breaks that a recipe is refused for?** Here only LF
-  and CR break a line of a log, as the owner specified. So a quoted cell may hold a vertical tab, a
-  form feed, U+0085, U+2028 or U+2029. If an editor shows one as a new line, what follows it in the
-  cell could look like a reading, and isn't judged.
+None.
 
 ## Rules that must always hold
 
@@ -23,6 +20,10 @@
 8. In a log that's accepted, every line below the header is blank or is exactly one reading. No line
    is hidden inside another.
 9. No setting on a line of its own in my recipe is silently ignored.
+10. Each batch gets exactly the verdict and findings that its own recipe would give it alone. No
+    other recipe's settings touch it.
+11. A batch's recipe is never guessed. If the log and the book don't settle it, nothing is judged.
+12. Reordering the book's recipes never changes which one a batch gets.
 
 ## Other rules
 
@@ -48,13 +49,16 @@
   first row that isn't. Below it, a line with too few or too many cells is refused, even if it has
   only spaces. So is a log with no readings.
 - A log whose last line has no line break is judged.
-- A log with two batch, time or temperature columns is refused. Other columns may share a name.
+- A log with two batch, time or temperature columns is refused. With a book, so is one with
+  two recipe columns. Other columns may share a name.
 - A log is refused if a quoted cell holds an LF or a CR, in any row or column, even if it's a real
   note. The message names the line where the quote opens, as it does if the quote is never closed.
   If an earlier line has a fault too, that's the one that's named.
 - Lines end with LF or CR LF, and are counted by LF. Either file is refused for a CR with no LF after
   it. A recipe is also refused for a vertical tab, a form feed, U+0085, U+2028 or U+2029, even in a
   comment, since an editor may show those as line breaks.
+- Only LF and CR break a line of a log. So a cell may hold a vertical tab, a form feed, U+0085,
+  U+2028 or U+2029, and what follows it is part of that cell, however an editor shows it.
 - A recipe's lines may come in any order, and each only once. It's refused if a band is upside down,
   max-gap is zero, or the ceiling is below the whole cool band or the whole warm band. The ceiling
   may be inside either band, even at its lower end, and still applies. A hold of 0s needs one
@@ -66,4 +70,20 @@
   blames the order, since every batch cools through the warm band.
 - Each run of readings above the ceiling is cited once, by its highest reading. A long gap is cited
   by the reading that ends it. Where readings or stretches tie, the report cites the earliest.
-- Control characters in a batch's name are shown as �, so a name can't forge a line of the report.
+- Control characters in a batch's name, a recipe's name or a beginning are shown as �, so none of
+  them can forge a line of the report.
+- Recipes' names, beginnings and the log's recipe cells ignore the same differences that batch names
+  do. So the beginning `cafe` doesn't match `café`, and a space at the end of a beginning doesn't
+  count. A recipe cell with nothing to see is blank.
+- The heading of the recipe column ignores those differences too. Otherwise one that only looked
+  right would be skipped, and its batches judged by their names.
+- A book is refused for a recipe's name that's empty or already taken, and for a beginning that's
+  empty or already listed, even by the same recipe. A comma at the end of a `batches` line leaves an
+  empty beginning.
+- Every recipe in a book is checked, even if no batch uses it, and so is the max-gap above the first
+  one. Any other setting there is refused. A recipe that lacks a setting is refused by its `recipe`
+  line.
+- A log is refused for a row that names a recipe that isn't in the book, with a list of those that
+  are, and for a row that names a different recipe from an earlier row of its batch, with both lines.
+- A batch with no recipe is refused by its first line, but only if every row of the log can be read,
+  since any later row could name its recipe. Of several such batches, the first is named.
