@@ -7,6 +7,7 @@ import time
 import unicode
 import ./batches { Batch, Reading }
 import ./input { InputError, read_temperature }
+import ./names { name_key }
 import ./recipes { Temperature }
 
 part log_rules
@@ -91,7 +92,7 @@ fn read_batches(text: Str) -> List<Batch> {
       if row.entry is some(entry) { by_name.has(entry.key) }
     }
 
-    invariant every key, open in by_name { batch_key(open.batch.name) == key }
+    invariant every key, open in by_name { name_key(open.batch.name) == key }
 
     refuse_line_breaks(reader.row, reader.line)
     if reader.row.size != header.size {
@@ -178,7 +179,7 @@ fn read_entry(cells: [Text], columns: Columns, line: Size) -> Entry {
   }
 
   name = unicode.trim(cells[columns.batch])
-  key = batch_key(name)
+  key = name_key(name)
   if key.is_empty() {
     fail InputError { line, message: "this reading has no batch name" }
   }
@@ -196,17 +197,6 @@ fn read_entry(cells: [Text], columns: Columns, line: Size) -> Entry {
     reading: Reading { line, at: timestamp.at, time_text, temperature },
     has_offset: timestamp.has_offset,
   }
-}
-
-// If "Dark" and "dark" were two batches, a slip in typing could hide a reading from its batch. So
-// could a difference that doesn't show, such as a byte-order mark or a no-break space.
-fn batch_key(name: Str) -> Text {
-  var visible = ""
-  for c in name.chars {
-    if not unicode.is_default_ignorable(c) { visible.push_char(c) }
-  }
-
-  unicode.name_key(unicode.words(visible).join(" "))
 }
 
 fn add_entry(edit by_name: Map<Text, OpenBatch>, take entry: Entry) {

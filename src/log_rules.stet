@@ -59,7 +59,7 @@ spec fn is_read(row: Row, columns: Columns) -> Bool {
 spec fn is_read_from(entry: Entry, cells: [Text], columns: Columns) -> Bool {
   max(columns.batch, max(columns.time, columns.temperature)) < cells.size
     and entry.name == unicode.trim(cells[columns.batch])
-    and entry.key == batch_key(entry.name)
+    and entry.key == name_key(entry.name)
     and entry.reading.time_text == cells[columns.time].trim()
     and parse_timestamp(entry.reading.time_text) is some(timestamp)
     and entry.reading.at == timestamp.at
@@ -70,13 +70,13 @@ spec fn is_read_from(entry: Entry, cells: [Text], columns: Columns) -> Bool {
 spec fn are_batches_of(batches: [Batch], rows: [Row]) -> Bool {
   (every row in rows {
     if row.entry is some(entry) {
-      any batch in batches { batch_key(batch.name) == entry.key }
+      any batch in batches { name_key(batch.name) == entry.key }
     }
   })
     and (every j in 0..batches.size {
-      every i in 0..j { batch_key(batches[i].name) != batch_key(batches[j].name) }
+      every i in 0..j { name_key(batches[i].name) != name_key(batches[j].name) }
     })
-    and (every batch in batches { batch.readings == readings_for(rows, batch_key(batch.name)) })
+    and (every batch in batches { batch.readings == readings_for(rows, name_key(batch.name)) })
 }
 
 spec fn readings_for(rows: [Row], key: Text) -> [Reading] {
