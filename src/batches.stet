@@ -8,7 +8,14 @@ pub data Reading {
   temperature: Temperature,
 }
 
-pub type Batch { pub readonly name: Text, pub readonly readings: List<Reading> }
+// A row of the log that names its batch's recipe.
+pub data Naming { line: Size, recipe_key: Text }
+
+pub type Batch {
+  pub readonly name: Text,
+  pub readonly readings: List<Reading>,
+  pub naming: Naming? = none,  // the first, if the log is read with a book
+}
   claim @readings.size > 0
   claim in_time_order(@readings)
 

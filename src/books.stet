@@ -1,0 +1,79 @@
+// A book of recipes, and which of them a batch gets.
+import ./batches { Batch }
+import ./input { InputError }
+import ./names { name_key }
+import ./recipes { Recipe }
+
+// Names and beginnings are spelled as in the book, and each line is a line of the book.
+pub data NamedRecipe { name: Text, line: Size, recipe: Recipe }
+pub data Beginning { text: Text, line: Size, recipe_key: Text }
+
+// The keys are those of name_key.
+pub type Book {
+  pub readonly recipes: Map<Text, NamedRecipe> = Map(),  // in the book's order
+  pub readonly beginnings: Map<Text, Beginning> = Map(),
+  longest_beginning: Size = 0,
+}
+
+pub type Reason = named_on(Size) | begins_with(Text)
+pub data Choice { recipe_key: Text, reason: Reason }
+
+pub fn Book.new() -> Book { Book {} }
+
+// Adds a recipe, with the beginnings that are listed for it on `batches_line`.
+pub fn Book.add(edit self, take named: NamedRecipe, beginnings: [Str], batches_line: Size) {
+  key = name_key(named.name)
+  if key.is_empty() {
+    fail InputError { line: named.line, message: "this recipe has no name" }
+  }
+
+  if @recipes.get(key) is some(earlier) {
+    fail InputError {
+      line: named.line,
+      message: "\"{named.name}\" is already the name of the recipe on line {earlier.line}",
+    }
+  }
+
+  @recipes[key] = named
+  for text in beginnings {
+    @add_beginning(Beginning { text, line: batches_line, recipe_key: key })
+  }
+}
+
+fn Book.add_beginning(edit self, take beginning: Beginning) {
+  key = name_key(beginning.text)
+  line = beginning.line
+  if key.is_empty() {
+    fail InputError {
+      line,
+      message: "a beginning is empty: list them as in \"batches dark-, 70%\"",
+    }
+  }
+
+  if @beginnings.get(key) is some(earlier) {
+    fail InputError {
+      line,
+      message: "\"{beginning.text}\" was already listed on line {earlier.line}",
+    }
+  }
+
+  @longest_beginning = max(@longest_beginning, key.size)
+  @beginnings[key] = beginning
+}
+
+// Returns none if neither the log nor the book settles it.
+pub fn Book.choose(self, batch: Batch) -> Choice? {
+  if batch.naming is some(naming) {
+    return Choice { recipe_key: naming.recipe_key, reason: :named_on(naming.line) }
+  }
+
+  // Looking up each beginning of the name takes no longer in a large book than in a small one.
+  key = name_key(batch.name)
+  for size in reverse 0..min(key.size, @longest_beginning) + 1 {
+    if key.slice(0, size) is some(start) and @beginnings.get(start) is some(beginning) {
+      return Choice { recipe_key: beginning.recipe_key, reason: :begins_with(beginning.text) }
+    }
+  }
+
+  none
+}
