@@ -6,28 +6,36 @@
 //     ceiling 32.5
 //     max-gap 90s
 import time
+import unicode
 import ./input { InputError, read_temperature }
 import ./recipes { Phase, Recipe, Temperature }
 
 // This allows for a reading each minute that comes a little late, but not for a missed one.
-const default_max_gap = 90s
+pub const default_max_gap = 90s
 
-const keywords: [Str] = ["melt", "cool", "warm", "ceiling", "max-gap"]
+pub const settings: [Str] = ["melt", "cool", "warm", "ceiling", "max-gap"]
 
-// The words that follow a keyword.
-data Entry { line: Size, words: List<Text> }
+// What follows a keyword, as it's written and as words.
+pub data Entry { line: Size, text: Text, words: List<Text> }
+
+pub spec fn is_sensible(recipe: Recipe) -> Bool {
+  (every phase in [recipe.melt, recipe.cool, recipe.warm] {
+    phase.low <= phase.high and phase.hold >= 0s
+  })
+    and recipe.ceiling >= recipe.cool.low
+    and recipe.ceiling >= recipe.warm.low
+    and recipe.max_gap > 0s
+}
 
 pub fn parse(text: Str) -> Recipe {
-  claim if succeeds {
-    (every phase in [result.melt, result.cool, result.warm] {
-      phase.low <= phase.high and phase.hold >= 0s
-    })
-      and result.ceiling >= result.cool.low
-      and result.ceiling >= result.warm.low
-      and result.max_gap > 0s
-  }
+  claim if succeeds { is_sensible(result) }
 
-  entries = read_entries(text)
+  read_recipe(read_entries(lines_of(text), 1, settings), default_max_gap)
+}
+
+pub fn read_recipe(entries: Map<Text, Entry>, usual_max_gap: Duration) -> Recipe {
+  claim if succeeds and usual_max_gap > 0s { is_sensible(result) }
+
   melt = read_phase(required(entries, "melt"))
   cool = read_phase(required(entries, "cool"))
   warm = read_phase(required(entries, "warm"))
@@ -42,27 +50,28 @@ pub fn parse(text: Str) -> Recipe {
     fail ceiling_entry.error("the ceiling is below the whole cool band, so no batch could pass")
   }
 
-  max_gap = if entries.get("max-gap") is some(entry) {
-    read_max_gap(entry)
-  } else {
-    default_max_gap
-  }
-
-  Recipe { melt, cool, warm, ceiling, max_gap }
+  Recipe { melt, cool, warm, ceiling, max_gap: read_max_gap(entries, usual_max_gap) }
 }
 
-fn read_entries(text: Str) -> Map<Text, Entry> {
-  var entries = Map<Text, Entry>()
-  for index, line in text.trim_prefix("\u{feff}").lines() {
-    refuse_line_breaks(line, index + 1)
-    (content, _comment) = line.cut('#')
-    words: List<Text> = content.words().map(word => "{word}")
-    if words.is_empty() { continue }
+pub fn lines_of(text: Str) -> List<Str> { text.trim_prefix("\u{feff}").lines() }
 
-    keyword = words[0].lower_ascii()
-    entry = Entry { line: index + 1, words: words[1..] }
+// Returns a line's first word and what follows it, up to any comment.
+pub fn split_line(line: Str) -> (Str, Str)? {
+  content = line.cut('#').0.trim()
+  word = try content.words().first()
+  (word, content[word.size..])
+}
+
+pub fn read_entries(lines: [Str], first_line: Size, keywords: [Str]) -> Map<Text, Entry> {
+  var entries = Map<Text, Entry>()
+  for index, line in lines {
+    refuse_line_breaks(line, first_line + index)
+    (first_word, rest) = split_line(line) else continue
+    keyword = first_word.lower_ascii()
+    words: List<Text> = rest.words().map(word => "{word}")
+    entry = Entry { line: first_line + index, text: unicode.trim(rest), words }
     if not keywords.has(keyword) {
-      fail entry.error("\"{words[0]}\" isn't one of {keywords.join(", ")}")
+      fail entry.error("\"{first_word}\" isn't one of {keywords.join(", ")}")
     }
 
     if entries.get(keyword) is some(earlier) {
@@ -89,7 +98,10 @@ fn refuse_line_breaks(text: Str, line: Size) {
 }
 
 fn required(entries: Map<Text, Entry>, keyword: Str) -> Entry {
-  entries.get(keyword) else fail InputError { message: "the recipe has no {keyword} line" }
+  entries.get(keyword) else fail InputError {
+    line: entries.get("recipe")?.line,  // Only a recipe in a book has a line of its own.
+    message: "the recipe has no {keyword} line",
+  }
 }
 
 fn read_phase(entry: Entry) -> Phase {
@@ -109,7 +121,8 @@ fn read_ceiling(entry: Entry) -> Temperature {
   read_temperature(word, entry.line)
 }
 
-fn read_max_gap(entry: Entry) -> Duration {
+pub fn read_max_gap(entries: Map<Text, Entry>, usual: Duration) -> Duration {
+  entry = entries.get("max-gap") else return usual
   max_gap = read_duration(entry.words.join(" "), entry.line)
   if max_gap == 0s { fail entry.error("max-gap has to be more than zero") }
   max_gap
@@ -123,4 +136,4 @@ fn read_duration(text: Str, line: Size) -> Duration {
   }
 }
 
-fn Entry.error(self, take message: Text) -> InputError { InputError { line: @line, message } }
+pub fn Entry.error(self, take message: Text) -> InputError { InputError { line: @line, message } }

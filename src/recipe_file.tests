@@ -47,6 +47,7 @@ test "a recipe that lacks a line, repeats one or has an unknown one is refused" 
   expect refusal(4, "# ceiling 32.5") == "the recipe has no ceiling line"
   expect refusal(5, "ceiling 40") == "5: ceiling was already given on line 4"
   expect refusal(5, "maxgap 10s") == `5: "maxgap" isn't one of melt, cool, warm, ceiling, max-gap`
+  expect refusal(5, "batches a") == `5: "batches" isn't one of melt, cool, warm, ceiling, max-gap`
 }
 
 test "a line of the wrong shape is refused" {
