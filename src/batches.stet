@@ -9,12 +9,12 @@ pub data Reading {
 }
 
 // A row of the log that names its batch's recipe.
-pub data Naming { line: Size, recipe_key: Text }
+pub data Naming { line: Size, text: Text, recipe_key: Text }
 
 pub type Batch {
   pub readonly name: Text,
   pub readonly readings: List<Reading>,
-  pub naming: Naming? = none,  // the first, if the log is read with a book
+  pub naming: Naming?,  // the first, if the log is read with a book
 }
   claim @readings.size > 0
   claim in_time_order(@readings)
@@ -27,8 +27,8 @@ pub spec fn in_time_order(readings: [Reading]) -> Bool {
   }
 }
 
-pub fn Batch.new(take name: Text, take first: Reading) -> Batch {
-  Batch { name, readings: [first] }
+pub fn Batch.new(take name: Text, take first: Reading, take naming: Naming? = none) -> Batch {
+  Batch { name, readings: [first], naming }
 }
 
 // An early reading is refused and not sorted into place, since a clock that was set back would

@@ -1,15 +1,5 @@
 import ./batches { Naming }
-import ./samples { batch_of, dark }
-
-// Each recipe is a name and its beginnings.
-fn book_of(recipes: [(Str, List<Str>)]) -> Book {
-  var book = Book()
-  for (name, beginnings) in recipes {
-    book.add(NamedRecipe { name, line: 1, recipe: dark }, beginnings, 2)
-  }
-
-  book
-}
+import ./samples { batch_of, book_of, dark }
 
 fn batch_named(name: Str) -> Batch { Batch(name, batch_of("46").readings[0]) }
 
@@ -52,7 +42,7 @@ test "the longest beginning is the one that matches most, however it's padded" {
 test "a row that names a recipe outranks the batch's name" {
   book = book_of([("Dark", ["dark-"]), ("Milk", [])])
   var batch = batch_named(each("dark-7", "lot 9"))
-  batch.naming = Naming { line: 5, recipe_key: "milk" }
+  batch.naming = Naming { line: 5, text: "MILK", recipe_key: "milk" }
   expect book.choose(batch) == Choice { recipe_key: "milk", reason: :named_on(5) }
 }
 

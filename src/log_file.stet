@@ -2,10 +2,13 @@
 //
 //     batch,time,temperature
 //     dark-1,2027-01-06 09:00:00,46.2
+//
+// If it's read with a book, a recipe column may name each batch's recipe.
 import csv
 import time
 import unicode
-import ./batches { Batch, Reading }
+import ./batches { Batch, Naming, Reading }
+import ./books { Book }
 import ./input { InputError, read_temperature }
 import ./names { name_key }
 import ./recipes { Temperature }
@@ -14,30 +17,30 @@ part log_rules
 
 const line_breaks = ascii_set("\n\r")
 
-data Columns { batch: Size, time: Size, temperature: Size }
+data Columns { batch: Size, time: Size, temperature: Size, recipe: Size? }
 
 // A time with no UTC offset is kept as if it were UTC, since only differences matter.
 data Timestamp { at: Moment, has_offset: Bool }
 
 // What one row says. Rows with the same key belong to the same batch.
-data Entry { name: Str, key: Text, reading: Reading, has_offset: Bool }
+data Entry { name: Str, key: Text, reading: Reading, has_offset: Bool, naming: Naming? }
 
 data OpenBatch { batch: Batch, has_offsets: Bool }
 
 // Returns the batches in the order in which they first appear.
-pub fn parse(text: Str) -> List<Batch> {
+pub fn parse(text: Str, book: Book? = none) -> List<Batch> {
   // An empty log has no batch that fails, so it would look like a success.
   claim if succeeds { result.size > 0 }
 
   // No row is lost, hidden inside another, repeated, altered or given to another batch.
   claim if succeeds { has_every_row(result, text) }
 
-  batches = read_batches(text) catch csv.ParseError(e) { fail explain_csv_error(text, e) }
+  batches = read_batches(text, book) catch csv.ParseError(e) { fail explain_csv_error(text, e) }
   if batches.is_empty() { fail InputError { message: "the log has no readings" } }
   batches
 }
 
-fn read_batches(text: Str) -> List<Batch> {
+fn read_batches(text: Str, book: Book?) -> List<Batch> {
   claim if succeeds { has_every_row(result, text) }
 
   // A named reader would refuse two other columns with one name, and take a blank row as the
@@ -65,6 +68,7 @@ fn read_batches(text: Str) -> List<Batch> {
     batch: find_column(header, "batch", reader.line),
     time: find_column(header, "time", reader.line),
     temperature: find_column(header, "temperature", reader.line),
+    recipe: if book is none { none } else { find_recipe_column(header, reader.line) },
   }
 
   // For the proof: `table` is the rows below the header, and `rows` is those that have been read.
@@ -107,6 +111,8 @@ fn read_batches(text: Str) -> List<Batch> {
 
     entry = read_entry(reader.row, columns, reader.line)
     spec rows = rows + [Row { cells: reader.row, entry }]
+    if book is some(known) and entry.naming is some(naming) { refuse_unknown_recipe(known, naming) }
+
     add_entry(edit by_name, entry)
   }
 
@@ -134,6 +140,16 @@ fn find_column(header: [Text], name: Str, line: Size) -> Size {
   column =
     header.find_where(cell => cell.trim().lower_ascii() == name) else fail missing_column(name)
   if header[column + 1..].any(cell => cell.trim().lower_ascii() == name) {
+    fail csv.ParseError { line, kind: :duplicate_column }
+  }
+
+  column
+}
+
+// This column isn't missed if it's left out, so a heading that only looks right has to count too.
+fn find_recipe_column(header: [Text], line: Size) -> Size? {
+  column = try header.find_where(cell => name_key(cell) == "recipe")
+  if header[column + 1..].any(cell => name_key(cell) == "recipe") {
     fail csv.ParseError { line, kind: :duplicate_column }
   }
 
@@ -196,6 +212,22 @@ fn read_entry(cells: [Text], columns: Columns, line: Size) -> Entry {
     key,
     reading: Reading { line, at: timestamp.at, time_text, temperature },
     has_offset: timestamp.has_offset,
+    naming: if columns.recipe is some(column) { read_naming(cells[column], line) } else { none },
+  }
+}
+
+fn read_naming(cell: Str, line: Size) -> Naming? {
+  recipe_key = name_key(cell)
+  if recipe_key.is_empty() { return none }
+  Naming { line, text: unicode.trim(cell), recipe_key }
+}
+
+fn refuse_unknown_recipe(book: Book, naming: Naming) {
+  if book.recipes.has(naming.recipe_key) { return }
+  listed = book.recipes.map((_, named) => "\"{named.name}\"").join(", ")
+  fail InputError {
+    line: naming.line,
+    message: "the book has no recipe \"{naming.text}\": it has {listed}",
   }
 }
 
@@ -218,9 +250,10 @@ fn add_entry(edit by_name: Map<Text, OpenBatch>, take entry: Entry) {
 
   if edit by_name.get(entry.key) is some(open) {
     open.add(entry.reading, entry.has_offset)
+    if entry.naming is some(naming) { open.name_recipe(naming) }
   } else {
     by_name[entry.key] = OpenBatch {
-      batch: Batch(entry.name, entry.reading),
+      batch: Batch(entry.name, entry.reading, entry.naming),
       has_offsets: entry.has_offset,
     }
   }
@@ -236,6 +269,21 @@ fn OpenBatch.add(edit self, take reading: Reading, has_offset: Bool) {
     fail InputError {
       line,
       message: "this reading is earlier than the batch's previous one, on line {e.previous_line}",
+    }
+  }
+}
+
+fn OpenBatch.name_recipe(edit self, naming: Naming) {
+  earlier = @batch.naming else {
+    @batch.naming = naming
+    return
+  }
+
+  if naming.recipe_key != earlier.recipe_key {
+    named_before = "line {earlier.line} named \"{earlier.text}\" for the same batch"
+    fail InputError {
+      line: naming.line,
+      message: "this row names the recipe \"{naming.text}\", but {named_before}",
     }
   }
 }

@@ -1,3 +1,5 @@
+import ./samples { book_of }
+
 const header = "batch,time,temperature\n"
 const one_line_only = "a quote isn't closed here, and a cell has to stay on one line"
 
@@ -445,4 +447,68 @@ test "other columns and blank rows change nothing but the line numbers" (
   repeated = each("Batch", "time", " temperature")
   expect outline("{blanks}{names.join(",")},{repeated}\n{cells.join(",")},99")
     == "line {blank_rows.size + 1}: two columns have the same name"
+}
+
+// Reads rows of a batch's name and the cells that follow its temperature, and lists the line that
+// names each batch's recipe.
+fn namings(headings: Str, rows: [(Str, Str)]) -> Text {
+  lines = rows.map(((name, cells)) => "{name},2027-01-06 09:00,31,{cells}\n")
+  book = book_of([("Dark", []), ("Dark milk", [])])
+  batches = parse("batch,time,temperature,{headings}\n{lines.join("")}", book) catch e {
+    return "line {e.line else 0}: {e.message}"
+  }
+
+  batches
+    .map(batch => match batch.naming {
+      some(naming) => "{batch.name} {naming.line}:{naming.recipe_key}"
+      none => "{batch.name} unnamed"
+    })
+    .join("; ")
+}
+
+test "a batch's recipe is named by the first of its own rows whose cell isn't blank" {
+  blank = each("", " ", "\u{a0}", "\u{200b}")
+  rows: List<(Str, Str)> = [
+    ("a", blank),
+    ("b", "dark"),
+    ("A", " DARK\u{a0} Milk"),
+    ("c", blank),
+    ("a", "dark milk"),
+  ]
+  expect namings("recipe", rows + [("b", blank)]) == "a 4:dark milk; b 3:dark; c unnamed"
+}
+
+test "a recipe that isn't in the book is refused, with those that are" {
+  name = each("Drak", "Dark mil", "Darkmilk")
+  expect namings("recipe", [("a", each("", "Dark")), (each("a", "b"), " {name} "), ("", "")])
+    == "line 3: the book has no recipe \"{name}\": it has \"Dark\", \"Dark milk\""
+}
+
+test "a batch can't be given two recipes" {
+  expect namings("recipe", [("a", ""), ("a", "Dark"), ("a", "dark"), ("A", "Dark milk")])
+    == `line 5: this row names the recipe "Dark milk", but line 3 named "Dark" for the same batch`
+}
+
+test "a heading that looks like recipe is the recipe column, and there can't be two" {
+  heading = each("recipe", " Recipe ", "recipe\u{a0}", "\u{feff}RECIPE")
+  expect namings("{heading},recipe 2", [("a", "Dark,Drak")]) == "a 2:dark"
+  expect namings("{heading},note,recipe", [("a", ",,")]) == "line 1: two columns have the same name"
+}
+
+test "a row that has only a recipe isn't skipped" {
+  log = "batch,time,temperature,recipe\na,2027-01-06 09:00,31,\n,,,Dark"
+  expect parse(log, book_of([("Dark", [])])) fails InputError { line: some(3), .. }
+}
+
+test "without a book, recipe columns are ignored" {
+  rows = "a,2027-01-06 09:00,31,Dark,Drak\na,2027-01-06 09:01,31,Milk,"
+  expect parse("batch,time,temperature,recipe,recipe\n{rows}").map(batch => batch.naming) == [none]
+}
+
+test "only LF and CR break a line of a log" {
+  other = each("\u{b}", "\u{c}", "\u{85}", "\u{2028}", "\u{2029}")
+  note = "\"stirred{other}a,2027-01-06 09:01,99,\""
+  expect outline(
+    "batch,time,temperature,note\na,2027-01-06 09:00,31,{note}\na,2027-01-06 09:02,30,"
+  ) == "a 2:0:31 3:120:30"
 }

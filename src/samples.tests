@@ -1,5 +1,6 @@
 // A recipe, and ways to make batches, for the tests to share.
 import ./batches { Batch, Reading }
+import ./books { Book, NamedRecipe }
 import ./recipes { Phase, Recipe, Temperature }
 
 pub const dark = Recipe {
@@ -8,6 +9,16 @@ pub const dark = Recipe {
   warm: Phase { low: 31, high: 32, hold: 1m },
   ceiling: 32.5,
   max_gap: 90s,
+}
+
+// Makes a book of dark recipes, from each one's name and beginnings.
+pub fn book_of(recipes: [(Str, List<Str>)]) -> Book {
+  var book = Book()
+  for (name, beginnings) in recipes {
+    book.add(NamedRecipe { name, line: 1, recipe: dark }, beginnings, 2)
+  }
+
+  book
 }
 
 // Each point is the time since the previous reading, and a temperature.
