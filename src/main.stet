@@ -5,6 +5,8 @@ import cli
 import io
 import system
 import ./batches { Batch }
+import ./book_file
+import ./books { Assignment, Book }
 import ./input { InputError }
 import ./log_file
 import ./recipe_file
@@ -12,12 +14,15 @@ import ./recipes { Recipe }
 import ./report
 import ./verdicts
 
-// Checks each batch in a chocolate tempering log against a recipe.
+// Checks each batch in a chocolate tempering log against a recipe, or a book of recipes.
 // Exits with 0 if every batch passes, 1 if any fails, and 2 if a file can't be used.
 data Options {
-  // lines such as "cool 27 to 28 for 3m" for melt, cool and warm, and "ceiling 32.5"
+  // lines such as "cool 27 to 28 for 3m" for melt, cool and warm, and "ceiling 32.5",
+  // or a book, in which each recipe follows a line such as "recipe Dark", and may list how its
+  // batches' names begin, as in "batches dark-, 70%"
   recipe: cli.File,
-  // a CSV file with batch, time and temperature columns, or - for standard input
+  // a CSV file with batch, time and temperature columns, or - for standard input. With a book, a
+  // recipe column may name a batch's recipe
   log: cli.FileOrDash,
 }
 
@@ -31,6 +36,8 @@ table Outcome | exit_code: u8 {
 }
 
 data Unusable { message: Text }
+
+type RecipeFile = single(Recipe) | book(Book)
 
 // Reads a file, or standard input if there's no path, and names it in any failure.
 fn load<T: Owned>(name: Str, path: Path?, parse: fn(Str) -> T fails InputError) -> T {
@@ -66,11 +73,53 @@ fn print_report(batches: [Batch], recipe: Recipe) -> Outcome {
   if failed_count == 0 { :all_passed } else { :some_failed }
 }
 
+fn print_book_report(assignments: [Assignment], book: Book) -> Outcome {
+  // Both are by each recipe's key.
+  var batch_counts = Map<Text, Int>(), failed_counts = Map<Text, Int>()
+  var failed_count = 0
+  io.with_stdout(add => {
+    for assignment in assignments {
+      Assignment { batch, choice } = assignment
+      named = book.recipes[choice.recipe_key]
+      verdict = verdicts.judge(batch, named.recipe)
+      batch_counts.increment(choice.recipe_key)
+      if not verdict.passed() {
+        failed_counts.increment(choice.recipe_key)
+        failed_count += 1
+      }
+
+      origin = report.recipe_line(named.name, choice.reason)
+      add("{report.batch_section(batch, named.recipe, verdict, origin)}\n")
+    }
+
+    for key, named in book.recipes {
+      if batch_counts.get(key) is some(count) {
+        add(report.summary(count, failed_counts.get(key) else 0, named.name))
+      }
+    }
+
+    add(report.summary(assignments.size, failed_count))
+  })
+
+  if failed_count == 0 { :all_passed } else { :some_failed }
+}
+
+fn parse_recipe_file(text: Str) -> RecipeFile {
+  if book_file.parse(text) is some(book) { :book(book) } else { :single(recipe_file.parse(text)) }
+}
+
 // Both files are read whole before anything is printed, since a later line may fail any batch.
 fn run(options: Options) -> Outcome {
-  recipe = load("{options.recipe}", options.recipe.path(), recipe_file.parse)
-  log_name = if options.log.path() is none { "standard input" } else { options.log.text() }
-  print_report(load(log_name, options.log.path(), log_file.parse), recipe)
+  recipes = load("{options.recipe}", options.recipe.path(), parse_recipe_file)
+  log_path = options.log.path()
+  log_name = if log_path is none { "standard input" } else { options.log.text() }
+  match recipes {
+    :single(recipe) => print_report(load(log_name, log_path, text => log_file.parse(text)), recipe)
+    :book(book) => {
+      assignments = load(log_name, log_path, text => book.assign(log_file.parse(text, book)))
+      print_book_report(assignments, book)
+    }
+  }
 }
 
 fn stop(outcome: Outcome, message: Str) -> u8 {

@@ -174,6 +174,209 @@ test "a ceiling below the whole cool band is refused, but one at its lower end i
   })
 }
 
+const day_book = """
+  max-gap 2m  # the logger's
+
+  recipe Dark
+  batches dark-, 70%
+  melt 45 to 50 for 1m
+  cool 27 to 28 for 1m
+  warm 31 to 32 for 1m
+  ceiling 32.5
+
+  recipe Dark milk
+  batches dark-milk-
+  melt 45 to 50 for 1m
+  cool 27 to 28 for 1m
+  warm 30 to 31 for 1m
+  ceiling 31.5
+  max-gap 1m
+
+  recipe Milk
+  batches milk-
+  melt 40 to 45 for 1m
+  cool 26 to 27 for 1m
+  warm 29 to 30 for 1m
+  ceiling 30.5
+  """
+
+// Leaves out the findings, but not the line that says which recipe was used.
+fn outline(result: CommandResult) -> List<Text> {
+  result.stdout.lines()
+    .filter(line => line.starts_with("  recipe") or not (line.is_empty() or line.starts_with(" ")))
+    .map(line => "{line}")
+}
+
+// Makes a batch's rows, with a reading every `step` minutes. If there are `recipes`, each row ends
+// with one of them.
+fn rows_of(name: Str, temperatures: Str, recipes: [Str] = [], step: Size = 1) -> Text {
+  var rows = ""
+  for index, degrees in temperatures.words().list() {
+    cell: Text = if recipes.is_empty() { "" } else { ",{recipes[index]}" }
+    rows.add("{name},2027-01-06 09:{(index * step).zero_pad(2)},{degrees}{cell}\n")
+  }
+
+  rows
+}
+
+const header = "batch,time,temperature\n"
+const recipe_header = "batch,time,temperature,recipe\n"
+const good_dark = "46 47 27.5 27.4 31.2 31.6"
+const good_milk = "42 43 26.5 26.4 29.2 29.6"
+
+test "on a mixed day, each batch is judged by the recipe that its name begins with" with scenarios {
+  rows = rows_of("milk-1", good_milk)
+    + rows_of("70% Peru", good_dark)
+    + rows_of("milk-2", "{good_milk} 31")
+  log = header + rows.lines().sorted_by(row => "{row.split(',').get(1) else ""}").join("\n")
+  report = """
+    PASS  milk-1
+      recipe   Milk (batch name begins with milk-)
+      melt     ok      held at 40 to 45 for 1m
+          line 2  2027-01-06 09:00  42  hold begins
+          line 5  2027-01-06 09:01  43  hold is complete
+      cool     ok      held at 26 to 27 for 1m
+          line 8   2027-01-06 09:02  26.5  hold begins
+          line 11  2027-01-06 09:03  26.4  hold is complete
+      warm     ok      held at 29 to 30 for 1m
+          line 14  2027-01-06 09:04  29.2  hold begins
+          line 17  2027-01-06 09:05  29.6  hold is complete
+      ceiling  ok      never above 30.5 after the cool hold
+          line 17  2027-01-06 09:05  29.6  highest reading
+
+    PASS  70% Peru
+      recipe   Dark (batch name begins with 70%)
+      melt     ok      held at 45 to 50 for 1m
+          line 3  2027-01-06 09:00  46  hold begins
+          line 6  2027-01-06 09:01  47  hold is complete
+      cool     ok      held at 27 to 28 for 1m
+          line 9   2027-01-06 09:02  27.5  hold begins
+          line 12  2027-01-06 09:03  27.4  hold is complete
+      warm     ok      held at 31 to 32 for 1m
+          line 15  2027-01-06 09:04  31.2  hold begins
+          line 18  2027-01-06 09:05  31.6  hold is complete
+      ceiling  ok      never above 32.5 after the cool hold
+          line 18  2027-01-06 09:05  31.6  highest reading
+
+    FAIL  milk-2
+      recipe   Milk (batch name begins with milk-)
+      melt     ok      held at 40 to 45 for 1m
+          line 4  2027-01-06 09:00  42  hold begins
+          line 7  2027-01-06 09:01  43  hold is complete
+      cool     ok      held at 26 to 27 for 1m
+          line 10  2027-01-06 09:02  26.5  hold begins
+          line 13  2027-01-06 09:03  26.4  hold is complete
+      warm     ok      held at 29 to 30 for 1m
+          line 16  2027-01-06 09:04  29.2  hold begins
+          line 19  2027-01-06 09:05  29.6  hold is complete
+      ceiling  FAILED  above 30.5 after the cool hold, which melts the seed crystals
+          line 20  2027-01-06 09:06  31  too hot
+
+    1 batch of Dark: 1 passed, 0 failed
+    2 batches of Milk: 1 passed, 1 failed
+    3 batches: 2 passed, 1 failed
+    """
+
+  with_tool(() => {
+    expect check_files(day_book, log) == CommandResult { exit_code: 1, stdout: "{report}\n" }
+  })
+}
+
+test "one row names a recipe for its whole batch, and outranks the batch's name" with scenarios {
+  log = recipe_header
+    + rows_of("dark-7", good_milk, ["", "", "", " MILK ", "", "milk"])
+    + rows_of("dark-8", good_dark, [""; 6])
+  with_tool(() => {
+    result = check_files(day_book, log)
+    expect result.exit_code == 0
+    expect outline(result) == [
+      "PASS  dark-7",
+      "  recipe   Milk (named on line 5)",
+      "PASS  dark-8",
+      "  recipe   Dark (batch name begins with dark-)",
+      "1 batch of Dark: 1 passed, 0 failed",
+      "1 batch of Milk: 1 passed, 0 failed",
+      "2 batches: 2 passed, 0 failed",
+    ]
+  })
+}
+
+test "the longest beginning wins, and its recipe's max-gap touches no other" with scenarios {
+  readings = "46 47 27.5 27.4 31 31"
+  log = header + rows_of("Dark-Milk-3", readings, step: 2) + rows_of("dark-3", readings, step: 2)
+  with_tool(() => {
+    result = check_files(day_book, log)
+    expect result.exit_code == 1 and result.stdout.contains("since line 2 (max-gap is 1m)")
+    expect outline(result) == [
+      "FAIL  Dark-Milk-3",
+      "  recipe   Dark milk (batch name begins with dark-milk-)",
+      "PASS  dark-3",
+      "  recipe   Dark (batch name begins with dark-)",
+      "1 batch of Dark: 1 passed, 0 failed",
+      "1 batch of Dark milk: 0 passed, 1 failed",
+      "2 batches: 1 passed, 1 failed",
+    ]
+  })
+}
+
+test "nothing is judged if the log and the book don't settle a batch's recipe" with scenarios {
+  (log, message) = each(
+    (
+      recipe_header + rows_of("lot 9", good_dark, ["Dark", "", "", "", "Milk", ""]),
+      `line 6: this row names the recipe "Milk", but line 2 named "Dark" for the same batch`,
+    ),
+    (
+      recipe_header + rows_of("dark-1", good_dark, ["", "", "Drak", "", "", ""]),
+      `line 4: the book has no recipe "Drak": it has "Dark", "Dark milk", "Milk"`,
+    ),
+    (
+      header + rows_of("dark-1", good_dark) + rows_of("ruby-1", good_milk),
+      `line 8: the batch "ruby-1" has no recipe: name one in a recipe column, or list how its name begins on a batches line`,
+    ),
+  )
+
+  with_tool(() => {
+    expect check_files(day_book, log) == refused("log, {message}")
+  })
+}
+
+test "a recipe that lacks a setting is refused, though no batch uses it" with scenarios {
+  milk = "recipe Milk\nmelt 40 to 45 for 1m\ncool 26 to 27 for 1m\nwarm 29 to 30 for 1m\n"
+  book = "recipe Dark\nbatches dark-\n{recipe_text}\n{milk}"
+  with_tool(() => {
+    expect check_files(book, header + rows_of("dark-1", good_dark))
+      == refused("recipe, line 7: the recipe has no ceiling line")
+  })
+}
+
+test "a file with no recipe line ignores the log's recipe column" with scenarios {
+  log = recipe_header + rows_of("lot 9", good_dark, ["Dark", "", "", "", "Milk", ""])
+  with_tool(() => {
+    result = check_files(recipe_text, log)
+    expect outline(result) == ["PASS  lot 9", "1 batch: 1 passed, 0 failed"]
+    expect result == check_files(recipe_text, header + rows_of("lot 9", good_dark))
+  })
+}
+
+test "a recipe's name or a beginning can't forge a line of the report" with scenarios {
+  with_tool(() => {
+    result = check_files(
+      "recipe D\u{1b}[2J\nbatches a\tb\n{recipe_text}",
+      header + rows_of("a b", good_dark),
+    )
+    expect outline(result)[1..3] == [
+      "  recipe   D\u{fffd}[2J (batch name begins with a\u{fffd}b)",
+      "1 batch of D\u{fffd}[2J: 1 passed, 0 failed",
+    ]
+  })
+}
+
+test "the help mentions books" with scenarios {
+  with_tool(() => {
+    expect run_command("--help").stdout.contains("a book of recipes")
+  })
+}
+
 // A reading, and the name of its batch.
 data Row { name: Text, reading: Reading }
 

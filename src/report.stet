@@ -2,13 +2,15 @@
 import printf
 import unicode
 import ./batches { Batch }
+import ./books { Reason }
 import ./findings { Citation, degrees, explain }
 import ./recipes { Recipe }
 import ./verdicts { Verdict }
 
-pub fn batch_section(batch: Batch, recipe: Recipe, verdict: Verdict) -> Text {
+// `origin` is a recipe_line, or nothing if there's no book.
+pub fn batch_section(batch: Batch, recipe: Recipe, verdict: Verdict, origin: Str = "") -> Text {
   word = if verdict.passed() { "PASS" } else { "FAIL" }
-  var section = "{word}  {printf.replace_control_chars(batch.name)}\n"
+  var section = "{word}  {printf.replace_control_chars(batch.name)}\n{origin}"
   for finding in explain(batch, recipe, verdict) {
     section.add(
       "  {finding.subject.pad_end(8)} {finding.status.label.pad_end(7)} {finding.summary}\n"
@@ -20,12 +22,23 @@ pub fn batch_section(batch: Batch, recipe: Recipe, verdict: Verdict) -> Text {
   section
 }
 
+pub fn recipe_line(name: Str, reason: Reason) -> Text {
+  why = match reason {
+    :named_on(line) => "named on line {line}"
+    :begins_with(beginning) => "batch name begins with {printf.replace_control_chars(beginning)}"
+  }
+
+  "  recipe   {printf.replace_control_chars(name)} ({why})\n"
+}
+
 fn citation_row(citation: Citation) -> List<Text> {
   reading = citation.reading
   ["line {reading.line}", reading.time_text, degrees(reading.temperature), citation.note]
 }
 
-pub fn summary(batch_count: Size, failed_count: Size) -> Text {
+// Sums up the batches of one recipe, or all of them if none is named.
+pub fn summary(batch_count: Size, failed_count: Size, recipe_name: Str? = none) -> Text {
   noun = if batch_count == 1 { "batch" } else { "batches" }
-  "{batch_count} {noun}: {batch_count - failed_count} passed, {failed_count} failed\n"
+  of = recipe_name.map(name => " of {printf.replace_control_chars(name)}") else ""
+  "{batch_count} {noun}{of}: {batch_count - failed_count} passed, {failed_count} failed\n"
 }
