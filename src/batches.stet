@@ -8,8 +8,8 @@ pub data Reading {
   temperature: Temperature,
 }
 
-// A row of the log that names its batch's recipe.
-pub data Naming { line: Size, text: Text, recipe_key: Text }
+// A row of the log that names its batch's recipe, and that recipe's position in the book.
+pub data Naming { line: Size, position: Size }
 
 pub type Batch {
   pub readonly name: Text,

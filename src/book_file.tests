@@ -40,7 +40,7 @@ fn refusal(line: Size, replacement: Str) -> Text {
 }
 
 test "each recipe has its own settings, and the shared max-gap if it has none" {
-  expect book_of(book_lines.join("\n")).recipes.values() == [
+  expect book_of(book_lines.join("\n")).recipes == [
     NamedRecipe { name: "Dark", line: 2, recipe: Recipe { ..dark, max_gap: 2m } },
     NamedRecipe {
       name: "Dark milk",
@@ -48,7 +48,7 @@ test "each recipe has its own settings, and the shared max-gap if it has none" {
       recipe: Recipe { ..dark, ceiling: 31.5, max_gap: 1m },
     },
   ]
-  expect book_of(book_with(1, "")).recipes["dark"].recipe.max_gap == 90s
+  expect book_of(book_with(1, "")).recipes[0].recipe.max_gap == 90s
 }
 
 test "a file with no recipe line isn't a book, whatever else it has" {
@@ -58,7 +58,7 @@ test "a file with no recipe line isn't a book, whatever else it has" {
 test "names and beginnings keep their spelling, without the spaces around them or a comment" {
   lines = "\u{feff} RECIPE\t\u{a0}Dark,  70%  # Peru\r\nBatches A  b ,\u{a0}c\t# d, e\r\n"
   book = book_of(lines + book_lines[3..7].join("\r\n"))
-  expect book.recipes.values().map(named => named.name) == ["Dark,  70%"]
+  expect book.recipes.map(named => named.name) == ["Dark,  70%"]
   expect book.beginnings.values().map(beginning => beginning.text) == ["A  b", "c"]
 }
 
@@ -125,11 +125,9 @@ test "any book reads back as it was written, with each recipe's lines in any ord
   }
 
   book = book_of(text)
-  expect book.recipes.values().map(named => (named.name, named.recipe)) == expected
+  expect book.recipes.map(named => (named.name, named.recipe)) == expected
   expect book.beginnings.size == 2 * expected.size
   for index in 0..expected.size {
-    for letter in ["a", "b"] {
-      expect book.beginnings["{letter}{index}-"].recipe_key == "no. {index}"
-    }
+    for letter in ["a", "b"] { expect book.beginnings["{letter}{index}-"].position == index }
   }
 }

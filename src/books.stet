@@ -6,17 +6,18 @@ import ./recipes { Recipe }
 
 // Names and beginnings are spelled as in the book, and each line is a line of the book.
 pub data NamedRecipe { name: Text, line: Size, recipe: Recipe }
-pub data Beginning { text: Text, line: Size, recipe_key: Text }
+pub data Beginning { text: Text, line: Size, position: Size }
 
-// The keys are those of name_key.
+// A position is a recipe's place in the book, and the Maps' keys are those of name_key.
 pub type Book {
-  pub readonly recipes: Map<Text, NamedRecipe> = Map(),  // in the book's order
+  pub readonly recipes: List<NamedRecipe> = [],
+  positions: Map<Text, Size> = Map(),
   pub readonly beginnings: Map<Text, Beginning> = Map(),
   longest_beginning: Size = 0,
 }
 
 pub type Reason = named_on(Size) | begins_with(Text)
-pub data Choice { recipe_key: Text, reason: Reason }
+pub data Choice { position: Size, reason: Reason }
 pub data Assignment { batch: Batch, choice: Choice }
 
 pub fn Book.new() -> Book { Book {} }
@@ -28,16 +29,18 @@ pub fn Book.add(edit self, take named: NamedRecipe, beginnings: [Str], batches_l
     fail InputError { line: named.line, message: "this recipe has no name" }
   }
 
-  if @recipes.get(key) is some(earlier) {
+  if @positions.get(key) is some(earlier) {
     fail InputError {
       line: named.line,
-      message: "\"{named.name}\" is already the name of the recipe on line {earlier.line}",
+      message: "\"{named.name}\" is already the name of the recipe on line {@recipes[earlier].line}",
     }
   }
 
-  @recipes[key] = named
+  position = @recipes.size
+  @recipes.push(named)
+  @positions[key] = position
   for text in beginnings {
-    @add_beginning(Beginning { text, line: batches_line, recipe_key: key })
+    @add_beginning(Beginning { text, line: batches_line, position })
   }
 }
 
@@ -62,17 +65,19 @@ fn Book.add_beginning(edit self, take beginning: Beginning) {
   @beginnings[key] = beginning
 }
 
+pub fn Book.position_of(self, name: Str) -> Size? { @positions.get(name_key(name)) }
+
 // Returns none if neither the log nor the book settles it.
 pub fn Book.choose(self, batch: Batch) -> Choice? {
   if batch.naming is some(naming) {
-    return Choice { recipe_key: naming.recipe_key, reason: :named_on(naming.line) }
+    return Choice { position: naming.position, reason: :named_on(naming.line) }
   }
 
   // Looking up each beginning of the name takes no longer in a large book than in a small one.
   key = name_key(batch.name)
   for size in reverse 0..min(key.size, @longest_beginning) + 1 {
     if key.slice(0, size) is some(start) and @beginnings.get(start) is some(beginning) {
-      return Choice { recipe_key: beginning.recipe_key, reason: :begins_with(beginning.text) }
+      return Choice { position: beginning.position, reason: :begins_with(beginning.text) }
     }
   }
 

@@ -6,7 +6,7 @@ fn batch_named(name: Str) -> Batch { Batch(name, batch_of("46").readings[0]) }
 fn chosen(book: Book, batch_name: Str) -> Text {
   choice = book.choose(batch_named(batch_name)) else return "none"
   :begins_with(beginning) = choice.reason else panic("no row names a recipe")
-  "{book.recipes[choice.recipe_key].name} by {beginning}"
+  "{book.recipes[choice.position].name} by {beginning}"
 }
 
 test "a batch gets the recipe with the longest beginning that its name has, in either order" {
@@ -42,8 +42,8 @@ test "the longest beginning is the one that matches most, however it's padded" {
 test "a row that names a recipe outranks the batch's name" {
   book = book_of([("Dark", ["dark-"]), ("Milk", [])])
   var batch = batch_named(each("dark-7", "lot 9"))
-  batch.naming = Naming { line: 5, text: "MILK", recipe_key: "milk" }
-  expect book.choose(batch) == Choice { recipe_key: "milk", reason: :named_on(5) }
+  batch.naming = Naming { line: 5, position: 1 }
+  expect book.choose(batch) == Choice { position: 1, reason: :named_on(5) }
 }
 
 test "a name or a beginning can't be empty, or be in the book twice" {

@@ -23,7 +23,7 @@ data Columns { batch: Size, time: Size, temperature: Size, recipe: Size? }
 data Timestamp { at: Moment, has_offset: Bool }
 
 // What one row says. Rows with the same key belong to the same batch.
-data Entry { name: Str, key: Text, reading: Reading, has_offset: Bool, naming: Naming? }
+data Entry { name: Str, key: Text, reading: Reading, has_offset: Bool }
 
 data OpenBatch { batch: Batch, has_offsets: Bool }
 
@@ -76,7 +76,7 @@ fn read_batches(text: Str, book: Book?) -> List<Batch> {
   prove whole.size == above.size + 1 + table.size and table == whole[above.size + 1..]
   prove csv.has_same_cells([header], [whole[above.size]])
   spec var rows = List<Row>()
-  var by_name = Map<Text, OpenBatch>()
+  var by_name = Map<Text, OpenBatch>(), spellings = Map<Text, Size>()
   while reader.next() {
     invariant reader.separator_byte() == ',' and not reader.is_exact()
     invariant rows.size <= table.size
@@ -110,10 +110,14 @@ fn read_batches(text: Str, book: Book?) -> List<Batch> {
     }
 
     entry = read_entry(reader.row, columns, reader.line)
-    spec rows = rows + [Row { cells: reader.row, entry }]
-    if book is some(known) and entry.naming is some(naming) { refuse_unknown_recipe(known, naming) }
+    naming = if book is some(known) and columns.recipe is some(column) {
+      read_naming(reader.row[column], reader.line, known, edit spellings)
+    } else {
+      none
+    }
 
-    add_entry(edit by_name, entry)
+    spec rows = rows + [Row { cells: reader.row, entry }]
+    add_entry(edit by_name, entry, naming)
   }
 
   prove rows.size == table.size
@@ -212,26 +216,26 @@ fn read_entry(cells: [Text], columns: Columns, line: Size) -> Entry {
     key,
     reading: Reading { line, at: timestamp.at, time_text, temperature },
     has_offset: timestamp.has_offset,
-    naming: if columns.recipe is some(column) { read_naming(cells[column], line) } else { none },
   }
 }
 
-fn read_naming(cell: Str, line: Size) -> Naming? {
-  recipe_key = name_key(cell)
-  if recipe_key.is_empty() { return none }
-  Naming { line, text: unicode.trim(cell), recipe_key }
+// Every row may name a recipe, and comparing names takes as long as reading the rest of the row. So
+// `spellings` keeps the position for each cell that has been seen.
+fn read_naming(cell: Str, line: Size, book: Book, edit spellings: Map<Text, Size>) -> Naming? {
+  if spellings.get(cell) is some(position) { return Naming { line, position } }
+  if cell.is_empty() or name_key(cell).is_empty() { return none }
+
+  position = book.position_of(cell) else fail unknown_recipe(unicode.trim(cell), line, book)
+  spellings[cell] = position
+  Naming { line, position }
 }
 
-fn refuse_unknown_recipe(book: Book, naming: Naming) {
-  if book.recipes.has(naming.recipe_key) { return }
-  listed = book.recipes.map((_, named) => "\"{named.name}\"").join(", ")
-  fail InputError {
-    line: naming.line,
-    message: "the book has no recipe \"{naming.text}\": it has {listed}",
-  }
+fn unknown_recipe(name: Str, line: Size, book: Book) -> InputError {
+  listed = book.recipes.map(named => "\"{named.name}\"").join(", ")
+  InputError { line, message: "the book has no recipe \"{name}\": it has {listed}" }
 }
 
-fn add_entry(edit by_name: Map<Text, OpenBatch>, take entry: Entry) {
+fn add_entry(edit by_name: Map<Text, OpenBatch>, take entry: Entry, naming: Naming?) {
   spec key = old entry.key
   spec reading = old entry.reading
   claim if succeeds {
@@ -250,10 +254,10 @@ fn add_entry(edit by_name: Map<Text, OpenBatch>, take entry: Entry) {
 
   if edit by_name.get(entry.key) is some(open) {
     open.add(entry.reading, entry.has_offset)
-    if entry.naming is some(naming) { open.name_recipe(naming) }
+    if naming is some(named) { open.name_recipe(named) }
   } else {
     by_name[entry.key] = OpenBatch {
-      batch: Batch(entry.name, entry.reading, entry.naming),
+      batch: Batch(entry.name, entry.reading, naming),
       has_offsets: entry.has_offset,
     }
   }
@@ -279,11 +283,10 @@ fn OpenBatch.name_recipe(edit self, naming: Naming) {
     return
   }
 
-  if naming.recipe_key != earlier.recipe_key {
-    named_before = "line {earlier.line} named \"{earlier.text}\" for the same batch"
+  if naming.position != earlier.position {
     fail InputError {
       line: naming.line,
-      message: "this row names the recipe \"{naming.text}\", but {named_before}",
+      message: "this row names a different recipe from its batch's row on line {earlier.line}",
     }
   }
 }

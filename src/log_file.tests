@@ -460,7 +460,7 @@ fn namings(headings: Str, rows: [(Str, Str)]) -> Text {
 
   batches
     .map(batch => match batch.naming {
-      some(naming) => "{batch.name} {naming.line}:{naming.recipe_key}"
+      some(naming) => "{batch.name} {naming.line}:{book.recipes[naming.position].name}"
       none => "{batch.name} unnamed"
     })
     .join("; ")
@@ -475,7 +475,7 @@ test "a batch's recipe is named by the first of its own rows whose cell isn't bl
     ("c", blank),
     ("a", "dark milk"),
   ]
-  expect namings("recipe", rows + [("b", blank)]) == "a 4:dark milk; b 3:dark; c unnamed"
+  expect namings("recipe", rows + [("b", blank)]) == "a 4:Dark milk; b 3:Dark; c unnamed"
 }
 
 test "a recipe that isn't in the book is refused, with those that are" {
@@ -486,12 +486,12 @@ test "a recipe that isn't in the book is refused, with those that are" {
 
 test "a batch can't be given two recipes" {
   expect namings("recipe", [("a", ""), ("a", "Dark"), ("a", "dark"), ("A", "Dark milk")])
-    == `line 5: this row names the recipe "Dark milk", but line 3 named "Dark" for the same batch`
+    == "line 5: this row names a different recipe from its batch's row on line 3"
 }
 
 test "a heading that looks like recipe is the recipe column, and there can't be two" {
   heading = each("recipe", " Recipe ", "recipe\u{a0}", "\u{feff}RECIPE")
-  expect namings("{heading},recipe 2", [("a", "Dark,Drak")]) == "a 2:dark"
+  expect namings("{heading},recipe 2", [("a", "Dark,Drak")]) == "a 2:Dark"
   expect namings("{heading},note,recipe", [("a", ",,")]) == "line 1: two columns have the same name"
 }
 

@@ -39,6 +39,8 @@ data Unusable { message: Text }
 
 type RecipeFile = single(Recipe) | book(Book)
 
+data Tally { batch_count: Size = 0, failed_count: Size = 0 }
+
 // Reads a file, or standard input if there's no path, and names it in any failure.
 fn load<T: Owned>(name: Str, path: Path?, parse: fn(Str) -> T fails InputError) -> T {
   bytes = io.reader_or_stdin(path).read_all() catch e { fail Unusable { message: e.unquoted() } }
@@ -74,17 +76,15 @@ fn print_report(batches: [Batch], recipe: Recipe) -> Outcome {
 }
 
 fn print_book_report(assignments: [Assignment], book: Book) -> Outcome {
-  // Both are by each recipe's key.
-  var batch_counts = Map<Text, Int>(), failed_counts = Map<Text, Int>()
-  var failed_count = 0
+  var tallies = List.filled(book.recipes.size, Tally {}), failed_count = 0
   io.with_stdout(add => {
     for assignment in assignments {
       Assignment { batch, choice } = assignment
-      named = book.recipes[choice.recipe_key]
+      named = book.recipes[choice.position]
       verdict = verdicts.judge(batch, named.recipe)
-      batch_counts.increment(choice.recipe_key)
+      tallies[choice.position].batch_count += 1
       if not verdict.passed() {
-        failed_counts.increment(choice.recipe_key)
+        tallies[choice.position].failed_count += 1
         failed_count += 1
       }
 
@@ -92,9 +92,9 @@ fn print_book_report(assignments: [Assignment], book: Book) -> Outcome {
       add("{report.batch_section(batch, named.recipe, verdict, origin)}\n")
     }
 
-    for key, named in book.recipes {
-      if batch_counts.get(key) is some(count) {
-        add(report.summary(count, failed_counts.get(key) else 0, named.name))
+    for position, tally in tallies {
+      if tally.batch_count > 0 {
+        add(report.summary(tally.batch_count, tally.failed_count, book.recipes[position].name))
       }
     }
 

@@ -323,7 +323,7 @@ test "nothing is judged if the log and the book don't settle a batch's recipe" w
   (log, message) = each(
     (
       recipe_header + rows_of("lot 9", good_dark, ["Dark", "", "", "", "Milk", ""]),
-      `line 6: this row names the recipe "Milk", but line 2 named "Dark" for the same batch`,
+      `line 6: this row names a different recipe from its batch's row on line 2`,
     ),
     (
       recipe_header + rows_of("dark-1", good_dark, ["", "", "Drak", "", "", ""]),
