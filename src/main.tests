@@ -1,11 +1,12 @@
 // These tests run the real main on a simulated machine.
 import printf
+import random
 import time
 import server/scenarios { CommandResult, run_command, write_file }
 import ./batches { Reading }
 import ./model { model_passes, model_section, without_layout }
 import ./recipes { Temperature }
-import ./trials { Edit, Plan, edited_batch }
+import ./trials { Edit, MaxGap, Plan, edited_batch }
 
 const recipe_text = """
   melt 45 to 50 for 1m
@@ -424,6 +425,157 @@ test "under any recipe, two interleaved batches get the whole report of a slow m
     write_file("recipe", plan.recipe_lines().join("\n"))
     expect_model_report(run_command("recipe -", input: log), rows, plan.recipe())
   })
+}
+
+// How batches' names begin. A book may list any but the last.
+table Stem | text: Str {
+  dark     | "dark-"
+  longer   | "Dark-Milk-"
+  longest  | "dark-milk-2"
+  letter   | "D"
+  seventy  | "70% P"
+  unlisted | "ruby"
+}
+
+data Page { plan: Plan, stems: List<Stem> }
+
+// A batch is made for one page's recipe, which needn't be the one that it gets. Each of its namings
+// is a row and a page.
+data Lot { stem: Stem, page: u8, edits: List<Edit>, namings: List<(u8, u8)> }
+type Lots = List<Lot> where 1 <= it.size <= 4
+
+// What a page says, once it has given up any beginning that an earlier page has.
+data Listed { name: Text, beginnings: List<Text>, recipe: Recipe, text: Text }
+
+fn listed_pages(pages: [Page], shared: MaxGap) -> List<Listed> {
+  var listed = List<Listed>(), taken: List<Stem> = [:unlisted]
+  for index, page in pages {
+    var beginnings = List<Text>()
+    for stem in page.stems {
+      if not taken.has(stem) { beginnings.push(stem.text) }
+      taken.push(stem)
+    }
+
+    name = "Bar {index}"
+    batches: Text = if beginnings.is_empty() { "" } else { "batches {beginnings.join(", ")}" }
+    text = "recipe {name}\n{batches}\n{page.plan.recipe_lines().join("\n")}\n"
+    max_gap = if page.plan.max_gap is :left_out { shared } else { page.plan.max_gap }
+    listed.push(Listed { name, beginnings, recipe: Plan { ..page.plan, max_gap }.recipe(), text })
+  }
+
+  listed
+}
+
+data BookRow { name: Text, reading: Reading, cell: Text }
+
+// Most batches that name a recipe name just one, since two get the log refused.
+fn book_rows(lots: [Lot], book: [Listed], may_disagree: Bool) -> List<BookRow> {
+  var rows = List<BookRow>()
+  for number, lot in lots {
+    name = "{lot.stem.text.upper_ascii()}{number}"
+    var at = Moment.epoch(), own = List<BookRow>()
+    for (wait, temperature) in edited_batch(book[Int(lot.page) % book.size].recipe, lot.edits) {
+      at += wait
+      reading = Reading { line: 0, at, time_text: "{at}", temperature }
+      own.push(BookRow { name, reading, cell: "" })
+    }
+
+    for (row, page) in lot.namings {
+      cell = book[Int(if may_disagree { page } else { lot.page }) % book.size].name
+      size = own.size
+      own[Int(row) % size].cell = if page % 2 == 0 { cell } else { cell.upper_ascii() }
+    }
+
+    rows.append(own)
+  }
+
+  rows.sort_by(row => row.reading.at)
+  for index, edit row in rows { row.reading.line = index + 2 }
+  rows
+}
+
+// The recipe that a batch's rows get and why, from the ticket's words and not the program's code.
+fn model_choice(rows: [BookRow], book: [Listed]) -> (Listed, Text)? {
+  if rows.first_where(row => row.cell != "") is some(row) {
+    listed = try book.first_where(page => page.name.equals_no_case_ascii(row.cell))
+    return (listed, "named on line {row.reading.line}")
+  }
+
+  name = rows[0].name.lower_ascii()
+  matches = book
+    .flat_map(page => page.beginnings.map(beginning => (page, beginning)))
+    .filter(((_, beginning)) => name.starts_with(beginning.lower_ascii()))
+  (listed, longest) = try matches.max_by(((_, beginning)) => beginning.size)
+  (listed, "batch name begins with {longest}")
+}
+
+fn model_total(passes: [Bool], of: Str) -> Text {
+  total = passes.size.with_noun("batch", "batches")
+  "{total}{of}: {passes.count(pass => pass)} passed, {passes.count(pass => not pass)} failed"
+}
+
+fn expect_refused_by(result: CommandResult, row: BookRow, words: Str) {
+  expect result.exit_code == 2 and result.stdout == ""
+  expect result.stderr.starts_with("temper: log, line {row.reading.line}: ")
+  expect result.stderr.contains(words)
+}
+
+fn expect_model_book_report(result: CommandResult, rows: [BookRow], book: [Listed]) {
+  for row in rows.filter(row => row.cell != "") {
+    first = rows.filter(other => other.name == row.name and other.cell != "")[0]
+    if not first.cell.equals_no_case_ascii(row.cell) {
+      return expect_refused_by(result, row, "on line {first.reading.line}\n")
+    }
+  }
+
+  var names = List<Text>(), expected = List<Text>(), outcomes = List<(Text, Bool)>()
+  for row in rows { names.push_unique(row.name) }
+  for name in names {
+    own = rows.filter(row => row.name == name)
+    (listed, why) = model_choice(own, book) else return expect_refused_by(result, own[0], name)
+    readings = own.map(row => row.reading)
+    var section = model_section(name, readings, listed.recipe)
+    section.insert(1, "recipe {listed.name} ({why})")
+    expected.append(section)
+    outcomes.push((listed.name, model_passes(readings, listed.recipe)))
+  }
+
+  for listed in book {
+    passes = outcomes.filter(outcome => outcome.0 == listed.name).map(outcome => outcome.1)
+    if not passes.is_empty() { expected.push(model_total(passes, " of {listed.name}")) }
+  }
+
+  expected.push(model_total(outcomes.map(outcome => outcome.1), ""))
+  expect without_layout(result.stdout) == expected
+  expect result.exit_code == if outcomes.all(outcome => outcome.1) { 0 } else { 1 }
+  expect result.stderr == ""
+}
+
+// The model gives each batch its own recipe and no other, and chooses it in any order of the book.
+test "under any book, in any order, a mixed day gets the whole report of a slow model" (
+  shared: MaxGap,
+  first: Page,
+  others: List<Page>,
+  lots: Lots,
+  may_disagree: Bool,
+  seed: u64,
+) with scenarios {
+  // The last page lists whatever is left, so that most logs can be judged.
+  last = Page { ..first, stems: each([], [Stem.letter, :seventy], Stem.all) }
+  var book = listed_pages(others + [first, last], shared), rng = random.new(seed)
+  rows = book_rows(lots, book, may_disagree)
+  log = recipe_header
+    + rows
+      .map(row => "{row.name},{row.reading.time_text},{row.reading.temperature},{row.cell}\n")
+      .join("")
+
+  with_tool(
+    () => for _ in 0..3 {
+      book_text = "{shared.line}\n{book.map(listed => listed.text).join("")}"
+      expect_model_book_report(check_files(book_text, log), rows, book)
+      rng.shuffle(edit book)
+    }
+  )
 }
 
 // Reads a log that has no quotes, without the program's reader. Returns none unless each line that

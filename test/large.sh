@@ -33,3 +33,23 @@ code=0
 "$PROGRAM" dark.recipe log.csv > out || code=$?
 [ "$code" = 1 ]
 [ "$(tail -n 1 out)" = '500000 batches: 0 passed, 500000 failed' ]
+
+# Half a million batches under a book of fifty recipes, each with ten beginnings. Every second batch
+# names its recipe.
+for i in $(seq 0 49); do
+  echo "recipe Origin $i"
+  echo "batches $i-$(seq -s ", $i-" 0 9)"
+  cat dark.recipe
+done > fifty.recipes
+awk 'BEGIN {
+  print "batch,time,temperature,recipe"
+  for (i = 0; i < 500000; i++) {
+    printf "%d-%d,2027-01-06 09:00,46,%s\n", i % 50, i, i % 2 ? "origin " i % 50 : ""
+  }
+}' > log.csv
+code=0
+"$PROGRAM" fifty.recipes log.csv > out || code=$?
+[ "$code" = 1 ]
+[ "$(grep -c '^  recipe .*(named on line' out)" = 250000 ]
+[ "$(grep -c '^10000 batches of Origin [0-9]*: 0 passed, 10000 failed$' out)" = 50 ]
+[ "$(tail -n 1 out)" = '500000 batches: 0 passed, 500000 failed' ]
