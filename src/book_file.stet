@@ -12,6 +12,10 @@ const keywords: List<Str> = ["recipe", "batches"] + recipe_file.settings
 
 // Returns none if no line begins a recipe, since the file is then a single recipe.
 pub fn parse(text: Str) -> Book? {
+  claim if succeeds and result is some(book) {
+    every named in book.recipes { recipe_file.is_sensible(named.recipe) }
+  }
+
   lines = lines_of(text)
   var starts = List<Size>()
   for index, line in lines {

@@ -76,6 +76,23 @@ fn print_report(batches: [Batch], recipe: Recipe) -> Outcome {
 }
 
 fn print_book_report(assignments: [Assignment], book: Book) -> Outcome {
+  claim if succeeds {
+    if every assignment in assignments {
+      verdicts.judge(assignment.batch, book.recipes[assignment.choice.position].recipe).passed()
+    } {
+      result == :all_passed
+    } else {
+      result == :some_failed
+    }
+  }
+
+  // No other recipe's settings touch a batch's verdict or its findings.
+  claim before report.batch_section(batch, recipe, verdict, _) {
+    verdict == verdicts.judge(batch, recipe) and any assignment in assignments {
+      assignment.batch == batch and book.recipes.get(assignment.choice.position)?.recipe == recipe
+    }
+  }
+
   var tallies = List.filled(book.recipes.size, Tally {}), failed_count = 0
   io.with_stdout(add => {
     for assignment in assignments {
