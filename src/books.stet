@@ -15,10 +15,10 @@ pub type Book {
   pub readonly beginnings: Map<Text, Beginning> = Map(),
   longest_beginning: Size = 0,
 }
-  // No two recipes have the same name, and no two beginnings are the same.
+  // No name or beginning is empty, or is in the book twice.
   claim every position, named in @recipes { @positions.get(name_key(named.name)) == position }
   claim every key, position in @positions {
-    position < @recipes.size and name_key(@recipes[position].name) == key
+    position < @recipes.size and name_key(@recipes[position].name) == key and key.size > 0
   }
   claim every key, beginning in @beginnings {
     key == name_key(beginning.text)

@@ -32,8 +32,9 @@ pub fn parse(text: Str, book: Book? = none) -> List<Batch> {
   // An empty log has no batch that fails, so it would look like a success.
   claim if succeeds { result.size > 0 }
 
-  // No row is lost, hidden inside another, repeated, altered or given to another batch.
-  claim if succeeds { has_every_row(result, text) }
+  // No row is lost, hidden inside another, repeated, altered or given to another batch. Nor is
+  // the recipe that a row names.
+  claim if succeeds { has_every_row(result, text, book) }
 
   batches = read_batches(text, book) catch csv.ParseError(e) { fail explain_csv_error(text, e) }
   if batches.is_empty() { fail InputError { message: "the log has no readings" } }
@@ -41,7 +42,7 @@ pub fn parse(text: Str, book: Book? = none) -> List<Batch> {
 }
 
 fn read_batches(text: Str, book: Book?) -> List<Batch> {
-  claim if succeeds { has_every_row(result, text) }
+  claim if succeeds { has_every_row(result, text, book) }
 
   // A named reader would refuse two other columns with one name, and take a blank row as the
   // header.
@@ -98,6 +99,23 @@ fn read_batches(text: Str, book: Book?) -> List<Batch> {
 
     invariant every key, open in by_name { name_key(open.batch.name) == key }
 
+    // The same goes for the recipes that its rows name.
+    invariant every row in rows { is_naming_read(row, columns.recipe, book) }
+    invariant every key: Text {
+      first_naming(rows, key)
+        == if by_name.get(key) is some(open) { open.batch.naming } else { none }
+    }
+
+    invariant every row in rows {
+      if row.entry is some(entry) and row.naming is some(naming) {
+        by_name.get(entry.key) is some(open)
+          and open.batch.naming is some(first)
+          and first.position == naming.position
+      }
+    }
+
+    invariant if book is some(known) { are_spellings_of(spellings, known) }
+
     refuse_line_breaks(reader.row, reader.line)
     if reader.row.size != header.size {
       fail csv.ParseError { line: reader.line, kind: :wrong_cell_count }
@@ -116,7 +134,7 @@ fn read_batches(text: Str, book: Book?) -> List<Batch> {
       none
     }
 
-    spec rows = rows + [Row { cells: reader.row, entry }]
+    spec rows = rows + [Row { cells: reader.row, entry, naming }]
     add_entry(edit by_name, entry, naming)
   }
 
@@ -126,6 +144,8 @@ fn read_batches(text: Str, book: Book?) -> List<Batch> {
 
   batches = into_batches(by_name)
   prove are_batches_of(batches, sheet.rows)
+  prove has_namings(sheet, book)
+  prove are_named_by(batches, sheet.rows)
   batches
 }
 
@@ -152,6 +172,8 @@ fn find_column(header: [Text], name: Str, line: Size) -> Size {
 
 // This column isn't missed if it's left out, so a heading that only looks right has to count too.
 fn find_recipe_column(header: [Text], line: Size) -> Size? {
+  claim if succeeds { is_recipe_column(header, result) }
+
   column = try header.find_where(cell => name_key(cell) == "recipe")
   if header[column + 1..].any(cell => name_key(cell) == "recipe") {
     fail csv.ParseError { line, kind: :duplicate_column }
@@ -222,6 +244,10 @@ fn read_entry(cells: [Text], columns: Columns, line: Size) -> Entry {
 // Every row may name a recipe, and comparing names takes as long as reading the rest of the row. So
 // `spellings` keeps the position for each cell that has been seen.
 fn read_naming(cell: Str, line: Size, book: Book, edit spellings: Map<Text, Size>) -> Naming? {
+  proved require are_spellings_of(spellings, book)
+  claim are_spellings_of(spellings, book)
+  claim if succeeds { is_naming_of(result, cell, line, book) }
+
   if spellings.get(cell) is some(position) { return Naming { line, position } }
   if cell.is_empty() or name_key(cell).is_empty() { return none }
 
@@ -245,6 +271,16 @@ fn add_entry(edit by_name: Map<Text, OpenBatch>, take entry: Entry, naming: Nami
           and open.batch.readings == earlier.batch.readings + [reading]
       } else {
         open.batch.name == old entry.name and open.batch.readings == [reading]
+      }
+  }
+
+  claim if succeeds {
+    by_name.get(key) is some(open)
+      and if (old by_name).get(key) is some(earlier) and earlier.batch.naming is some(first) {
+        open.batch.naming == first
+          and (naming is not some(named) or named.position == first.position)
+      } else {
+        open.batch.naming == naming
       }
   }
 

@@ -5,12 +5,15 @@ part of log_file
 // the header are.
 spec data Sheet { above: List<Row>, header: Header, rows: List<Row> }
 data Header { names: List<Text>, columns: Columns }
-data Row { cells: List<Text>, entry: Entry? }
+data Row { cells: List<Text>, entry: Entry?, naming: Naming? = none }
 
 // This says nothing of line numbers, since the CSV library has no claim about them.
-spec fn has_every_row(batches: [Batch], text: Str) -> Bool {
+spec fn has_every_row(batches: [Batch], text: Str, book: Book?) -> Bool {
   any sheet: Sheet {
-    is_sheet_of(sheet, text) and are_batches_of(batches, sheet.rows)
+    is_sheet_of(sheet, text)
+      and are_batches_of(batches, sheet.rows)
+      and has_namings(sheet, book)
+      and are_named_by(batches, sheet.rows)
   }
 }
 
@@ -83,4 +86,51 @@ spec fn readings_for(rows: [Row], key: Text) -> [Reading] {
   last = rows.last() else return []
   earlier = readings_for(rows[..rows.size - 1], key)
   if last.entry is some(entry) and entry.key == key { earlier + [entry.reading] } else { earlier }
+}
+
+// Each row names the recipe that's in its recipe cell, if there's a book and such a column.
+spec fn has_namings(sheet: Sheet, book: Book?) -> Bool {
+  column = sheet.header.columns.recipe
+  (book is none or is_recipe_column(sheet.header.names, column))
+    and every row in sheet.rows { is_naming_read(row, column, book) }
+}
+
+// No other column is headed recipe.
+spec fn is_recipe_column(names: [Text], column: Size?) -> Bool {
+  (column is not some(at) or at < names.size)
+    and every i in 0..names.size { (name_key(names[i]) == "recipe") == (column == i) }
+}
+
+spec fn is_naming_read(row: Row, column: Size?, book: Book?) -> Bool {
+  if row.entry is some(entry) and column is some(at) and book is some(known) {
+    at < row.cells.size and is_naming_of(row.naming, row.cells[at], entry.reading.line, known)
+  } else {
+    row.naming is none
+  }
+}
+
+// Only a cell with nothing to see says nothing.
+spec fn is_naming_of(naming: Naming?, cell: Str, line: Size, book: Book) -> Bool {
+  named = naming else return cell.is_empty() or name_key(cell).is_empty()
+  named.line == line and book.position_of(cell) == named.position
+}
+
+// Each batch has the first naming among its own rows, and the rest of them agree with it.
+spec fn are_named_by(batches: [Batch], rows: [Row]) -> Bool {
+  (every batch in batches { batch.naming == first_naming(rows, name_key(batch.name)) })
+    and every row in rows {
+      if row.entry is some(entry) and row.naming is some(naming) {
+        first_naming(rows, entry.key) is some(first) and first.position == naming.position
+      }
+    }
+}
+
+spec fn first_naming(rows: [Row], key: Text) -> Naming? {
+  last = try rows.last()
+  if first_naming(rows[..rows.size - 1], key) is some(earlier) { return earlier }
+  if last.entry is some(entry) and entry.key == key { last.naming } else { none }
+}
+
+spec fn are_spellings_of(spellings: Map<Text, Size>, book: Book) -> Bool {
+  every cell, position in spellings { book.position_of(cell) == position }
 }
