@@ -1,7 +1,7 @@
 # temper
 
-Checks a log of thermometer readings against a chocolate tempering recipe. It passes or fails each
-batch, and points to the readings responsible.
+Checks a log of thermometer readings against a chocolate tempering recipe, or a book of them. It
+passes or fails each batch, and points to the readings responsible.
 
     stet build
     tmp/main examples/dark.recipe examples/batches.csv
@@ -52,6 +52,62 @@ Two faults in a log can let a bad batch pass:
 - **Without UTC offsets, a dropout while the clocks go back can go unseen.** If the logger is off
   for the hour that's repeated, its times show no gap.
 
+## A book of recipes
+
+For a day of several chocolates, the recipe file may be a book:
+
+    tmp/main examples/day.recipes examples/day.csv
+
+That prints [examples/day-report.txt](examples/day-report.txt). The book begins:
+
+    max-gap 2m  # for each recipe that has none of its own
+
+    recipe Dark
+    batches dark-, 70%
+    melt 45 to 50 for 1m
+    cool 27 to 28 for 1m
+    warm 31 to 32 for 1m
+    ceiling 32.5
+
+    recipe Dark milk
+    batches dark-milk-
+    melt 45 to 50 for 1m
+    cool 27 to 28 for 1m
+    warm 30 to 31 for 1m
+    ceiling 31.5
+    max-gap 90s
+
+Each recipe runs from its `recipe` line to the next, and only `max-gap` may stand above the first.
+A recipe may have one `batches` line, which lists beginnings of batch names between commas. They're
+plain text, with no wildcards. Case and spacing are ignored in them, and in recipes' names, as they
+are in batch names.
+
+1. If the log has a `recipe` column, any one row can name the recipe for its whole batch. A blank
+   cell says nothing, and the rest have to agree, and name a recipe that's in the book.
+2. Otherwise the batch gets the recipe with the longest beginning that its name has. So
+   `Dark-Milk-3` is Dark milk.
+3. Otherwise the log is refused and nothing is judged, even if the book has only one recipe.
+
+The report says which recipe each batch got and why, and sums up each recipe that was used, in the
+book's order. Without its findings, the example's is:
+
+    PASS  dark-1
+      recipe   Dark (batch name begins with dark-)
+    PASS  Dark-Milk-3
+      recipe   Dark milk (batch name begins with dark-milk-)
+    PASS  lot 9
+      recipe   White (named on line 14)
+    FAIL  70% Peru
+      recipe   Dark (batch name begins with 70%)
+    2 batches of Dark: 1 passed, 1 failed
+    1 batch of Dark milk: 1 passed, 0 failed
+    1 batch of White: 1 passed, 0 failed
+    4 batches: 3 passed, 1 failed
+
+**A file with no `recipe` line** is a single recipe, and works exactly as it did before there were
+books. It covers every batch, its report has none of these lines, a `batches` line in it is refused,
+and any `recipe` column in the log is ignored.
+
 ## When a batch passes
 
 - It has a melt hold, then a cool hold, then a warm hold. A hold is a run of readings that are all
@@ -72,6 +128,18 @@ Of any log that's accepted:
   cells as the header.
 - No cell holds an LF or a CR, even in the header or a blank row.
 - A batch's readings are in time order.
+
+With a book:
+
+- A log that's accepted has at most one recipe column. A batch takes its recipe from the first of
+  its own rows that names one. That recipe is in the book, and no row of the batch names another.
+- A batch that no row names a recipe for gets the one with the longest beginning that its name has.
+  If it has none of them, no batch is given a recipe, and if every batch's is settled, they all are.
+- Two books that have the same recipes, with the same beginnings, choose the same recipe for a
+  batch, whatever their order.
+- No recipe's name and no beginning is empty, or is in the book twice.
+- A batch's verdict and findings are worked out from its own readings and the recipe chosen for it,
+  and from nothing else.
 
 Of any batch, under any recipe:
 
@@ -94,8 +162,8 @@ Of the findings, which the report is printed from:
 - A pass has only findings that are ok. A failure has one that failed, with a reading to point to.
 
 Also, once the report is written, the command's outcome is success exactly when every batch passes.
-And a recipe that's accepted has no band upside down, no negative hold time, a max-gap above zero,
-and a ceiling that isn't below the whole cool band or the whole warm band.
+And a recipe that's accepted, alone or in a book, has no band upside down, no negative hold time, a
+max-gap above zero, and a ceiling that isn't below the whole cool band or the whole warm band.
 
 ### Only tested
 
@@ -105,10 +173,12 @@ and a ceiling that isn't below the whole cool band or the whole warm band.
 | That a bad line is refused by its number | Bad rows are put anywhere in generated logs. A log with one damaged byte has to be refused, or judged with every line counted |
 | That each row is one line of the file, since the proof takes the rows as the CSV library finds them, and that an open quote is refused by its own line | Two quotes are put at every pair of places in a log, and in generated rows that have other slips too. A line break is put in any cell of any kind of row |
 | That a recipe's numbers are the ones in its file, that a comment hides no line, and that a good recipe is accepted | Generated recipes are read back. Each line is ended with every kind of line break |
+| That each recipe in a book has the settings and beginnings of its own lines, or else the shared max-gap, and that a bad book is refused by the right line | Generated books are read back, and each fault is put in a sample book |
+| That reordering a book's file changes nothing but the order of the totals, that a log is refused by the right line if a recipe isn't settled, and the report's recipe lines and totals | Generated mixed days go through the whole command, under books in several orders, and are compared with a slow model |
 | That some batch could pass a recipe that's accepted | Recipes with their bands and ceiling in every order are tried on batches |
 | Which near misses are shown, that each overheating is cited by its highest reading, the rest of the ceiling's finding, and all of the printed words and numbers | Every line of the report is compared with a slow model (src/model.tests), under generated recipes, and on every short ending of each phase |
 | That main hands the two files to the proved parts, and the exit code for each outcome | The same comparison, through the whole command, and scripts that run the built program |
 
 Indexes and arithmetic that aren't proved safe are checked as the program runs, and the proofs are
 about runs that finish. The scripts include logs of half a million readings. The log is held in
-memory, at 100 to 300 bytes a reading.
+memory, at 100 to 400 bytes a reading.

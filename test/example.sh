@@ -1,8 +1,8 @@
 #!/bin/sh
-# Runs the built program on the README's example, and checks the whole report and each exit code.
+# Runs the built program on the README's examples, and checks the whole report and each exit code.
 set -eu
 examples=$(dirname "$0")/../examples
-cp "$examples/dark.recipe" "$examples/batches.csv" .
+cp "$examples/dark.recipe" "$examples/batches.csv" "$examples/day.recipes" "$examples/day.csv" .
 
 expect_exit() {
   expected_code=$1
@@ -17,6 +17,9 @@ expect_exit() {
 
 expect_exit 1 "$PROGRAM" dark.recipe batches.csv > out
 diff "$examples/report.txt" out
+
+expect_exit 1 "$PROGRAM" day.recipes day.csv > out
+diff "$examples/day-report.txt" out
 
 grep -E '^(batch|good),' batches.csv | expect_exit 0 "$PROGRAM" dark.recipe - > out
 grep -qx '1 batch: 1 passed, 0 failed' out
