@@ -39,11 +39,11 @@ long as the log uses the same.
     good,2027-01-06 09:00,41.0
     good,2027-01-06 09:01,45.5
 
-It's a CSV file in UTF-8, with these columns in any order. Other columns are ignored. A cell may be
-quoted, but has to stay on one line. Batches may be interleaved, but each one's readings have to be
-in time order. A time may have seconds, and then a UTC offset too, as in
-`2027-01-06T09:00:30+01:00`. A line that can't be understood stops the check, with its line number,
-and no batch is judged.
+It's a CSV file in UTF-8, with these columns in any order. Other columns are ignored, apart from
+`recipe` if you use a book. A cell may be quoted, but has to stay on one line. Batches may be
+interleaved, but each one's readings have to be in time order. A time may have seconds, and then a
+UTC offset too, as in `2027-01-06T09:00:30+01:00`. A line that can't be understood stops the check,
+with its line number, and no batch is judged.
 
 Two faults in a log can let a bad batch pass:
 
@@ -133,8 +133,8 @@ With a book:
 
 - A log that's accepted has at most one recipe column. A batch takes its recipe from the first of
   its own rows that names one. That recipe is in the book, and no row of the batch names another.
-- A batch that no row names a recipe for gets the one with the longest beginning that its name has.
-  If it has none of them, no batch is given a recipe, and if every batch's is settled, they all are.
+- Any other batch gets the recipe with the longest beginning that its name has. The log is refused
+  for want of a recipe exactly when one of those batches has none of the book's beginnings.
 - Two books that have the same recipes, with the same beginnings, choose the same recipe for a
   batch, whatever their order.
 - No recipe's name and no beginning is empty, or is in the book twice.
