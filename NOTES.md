@@ -2,7 +2,11 @@
 
 ## Open questions
 
-None.
+**Is it right that `--day` judges a batch that runs past midnight whole?** The ticket says to check
+"only one day's readings", but doesn't mention such a batch. Cutting it at midnight would pass one
+that overheated at 00:01, and fail a good one whose holds fall on two days, against rules 3 to 5. So
+the day only chooses the batches. One that has readings on two days is shown and counted on both,
+with the same verdict, and its findings may cite the other day's lines.
 
 ## Rules that must always hold
 
@@ -24,6 +28,8 @@ None.
     other recipe's settings touch it.
 11. A batch's recipe is never guessed. If the log and the book don't settle it, nothing is judged.
 12. Reordering the book's recipes never changes which one a batch gets.
+13. A batch with no reading on the day that I ask for is never shown or counted.
+14. Without `--day`, every batch is shown and counted, and no total names a day.
 
 ## Other rules
 
@@ -87,3 +93,6 @@ None.
   are, and for a row that names a different recipe from an earlier row of its batch, with both lines.
 - A batch with no recipe is refused by its first line, but only if every row of the log can be read,
   since any later row could name its recipe. Of several such batches, the first is named.
+- With `--day`, a fault on any day still refuses the log, and so does another day's batch that has
+  no recipe. Either is named before a day that has no readings.
+- A batch isn't shown for a day that only falls between two of its readings.
