@@ -1,0 +1,25 @@
+// Which of a log's batches belong to one day.
+import time { Date }
+import ./batches { Batch, Reading }
+import ./input { InputError }
+
+// The date is the one that's written, since a UTC offset may put `at` on the day before or after.
+pub fn is_on(reading: Reading, day: Date) -> Bool {
+  Date.parse(reading.time_text.first_bytes("YYYY-MM-DD".size)) == day
+}
+
+pub fn has_reading_on(batch: Batch, day: Date) -> Bool {
+  batch.readings.any(reading => is_on(reading, day))
+}
+
+// Keeps the batches that have a reading on the day, or all of them if there's no day. Each is kept
+// whole, since cutting one at midnight could hide an overheating, or break a good hold in two.
+pub fn select<T>(take items: List<T>, day: Date?, batch_of: fn(T) -> read Batch) -> List<T> {
+  wanted = day else return items
+  items.retain(item => has_reading_on(batch_of(item), wanted))
+  if items.is_empty() {
+    fail InputError { message: "the log has no readings on {wanted}" }
+  }
+
+  items
+}
