@@ -96,3 +96,4 @@ with the same verdict, and its findings may cite the other day's lines.
 - With `--day`, a fault on any day still refuses the log, and so does another day's batch that has
   no recipe. Either is named before a day that has no readings.
 - A batch isn't shown for a day that only falls between two of its readings.
+- If `--day` is given more than once, the last one counts.

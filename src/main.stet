@@ -1,12 +1,14 @@
-// temper RECIPE LOG
+// temper [--day YYYY-MM-DD] RECIPE LOG
 //
 // Checks each batch in a tempering log against a recipe, and says why it passes or fails.
 import cli
 import io
 import system
+import time { Date }
 import ./batches { Batch }
 import ./book_file
 import ./books { Assignment, Book }
+import ./days
 import ./input { InputError }
 import ./log_file
 import ./recipe_file
@@ -24,9 +26,12 @@ data Options {
   // a CSV file with batch, time and temperature columns, or - for standard input. With a book, a
   // recipe column may name a batch's recipe
   log: cli.FileOrDash,
+  // check only the batches that have a reading on this day, and exit with 2 if there are none.
+  // A batch that runs past midnight is judged whole
+  day: Date?,
 }
 
-Options is cli.Cli { recipe as "RECIPE", log as "LOG" }
+Options is cli.Cli { recipe as "RECIPE", log as "LOG", day as "--day YYYY-MM-DD" }
 
 table Outcome | exit_code: u8 {
   all_passed  | 0
@@ -51,7 +56,7 @@ fn load<T: Owned>(name: Str, path: Path?, parse: fn(Str) -> T fails InputError) 
   }
 }
 
-fn print_report(batches: [Batch], recipe: Recipe) -> Outcome {
+fn print_report(batches: [Batch], recipe: Recipe, day: Date?) -> Outcome {
   // A script that looks only at the exit code never misses a batch that failed.
   claim if succeeds {
     if every batch in batches { verdicts.judge(batch, recipe).passed() } {
@@ -69,13 +74,13 @@ fn print_report(batches: [Batch], recipe: Recipe) -> Outcome {
       add("{report.batch_section(batch, recipe, verdict)}\n")
     }
 
-    add(report.summary(batches.size, failed_count))
+    add(report.summary(batches.size, failed_count, day: day))
   })
 
   if failed_count == 0 { :all_passed } else { :some_failed }
 }
 
-fn print_book_report(assignments: [Assignment], book: Book) -> Outcome {
+fn print_book_report(assignments: [Assignment], book: Book, day: Date?) -> Outcome {
   claim if succeeds {
     if every assignment in assignments {
       verdicts.judge(assignment.batch, book.recipes[assignment.choice.position].recipe).passed()
@@ -115,7 +120,7 @@ fn print_book_report(assignments: [Assignment], book: Book) -> Outcome {
       }
     }
 
-    add(report.summary(assignments.size, failed_count))
+    add(report.summary(assignments.size, failed_count, day: day))
   })
 
   if failed_count == 0 { :all_passed } else { :some_failed }
@@ -126,15 +131,24 @@ fn parse_recipe_file(text: Str) -> RecipeFile {
 }
 
 // Both files are read whole before anything is printed, since a later line may fail any batch.
+// The day's batches are chosen last, so that a fault on another day still refuses the log.
 fn run(options: Options) -> Outcome {
   recipes = load("{options.recipe}", options.recipe.path(), parse_recipe_file)
   log_path = options.log.path()
   log_name = if log_path is none { "standard input" } else { options.log.text() }
+  day = options.day
   match recipes {
-    :single(recipe) => print_report(load(log_name, log_path, text => log_file.parse(text)), recipe)
+    :single(recipe) => {
+      batches =
+        load(log_name, log_path, text => days.select(log_file.parse(text), day, batch => batch))
+      print_report(batches, recipe, day)
+    }
     :book(book) => {
-      assignments = load(log_name, log_path, text => book.assign(log_file.parse(text, book)))
-      print_book_report(assignments, book)
+      assignments = load(log_name, log_path, text => {
+        days.select(book.assign(log_file.parse(text, book)), day, assignment => assignment.batch)
+      })
+
+      print_book_report(assignments, book, day)
     }
   }
 }

@@ -372,9 +372,181 @@ test "a recipe's name or a beginning can't forge a line of the report" with scen
   })
 }
 
-test "the help mentions books" with scenarios {
+// Makes a batch's rows, with a reading each minute from `start`, and `zone` after each time.
+fn rows_from(start: Str, name: Str, temperatures: Str, zone: Str = "") -> Text {
+  var at = time.parse("{start}:00Z") else panic("not a time"), rows = ""
+  for degrees in temperatures.words() {
+    written = "{at}"
+    time_text: Text = if zone == "" { written[..16].replace("T", " ") } else { written[..19] }
+    rows.add("{name},{time_text}{zone},{degrees}\n")
+    at += 1m
+  }
+
+  rows
+}
+
+const good_lot = "46 47 27.5 27.4 31.5 31.6"
+const hot_lot = "{good_lot} 33.1"
+
+fn season_log() -> Text {
+  header
+    + rows_from("2027-01-05 09:00", "lot-1", hot_lot)
+    + rows_from("2027-01-06 09:00", "lot-2", good_lot)
+    + rows_from("2027-01-07 09:00", "lot-3", good_lot)
+    + rows_from("2027-01-07 14:00", "lot-4", hot_lot)
+}
+
+fn check_day(day: Str, recipe: Str, log: Str) -> CommandResult {
+  write_file("recipe", recipe)
+  write_file("log", log)
+  run_command("--day {day} recipe log")
+}
+
+test "one day is reported by the whole log's lines, and other days' failures don't count"
+    with scenarios {
+  report = """
+    PASS  lot-2
+      melt     ok      held at 45 to 50 for 1m
+          line 9   2027-01-06 09:00  46  hold begins
+          line 10  2027-01-06 09:01  47  hold is complete
+      cool     ok      held at 27 to 28 for 1m
+          line 11  2027-01-06 09:02  27.5  hold begins
+          line 12  2027-01-06 09:03  27.4  hold is complete
+      warm     ok      held at 31 to 32 for 1m
+          line 13  2027-01-06 09:04  31.5  hold begins
+          line 14  2027-01-06 09:05  31.6  hold is complete
+      ceiling  ok      never above 32.5 after the cool hold
+          line 14  2027-01-06 09:05  31.6  highest reading
+
+    1 batch on 2027-01-06: 1 passed, 0 failed
+    """
+
+  with_tool(() => {
+    expect check_day("2027-01-06", recipe_text, season_log())
+      == CommandResult { exit_code: 0, stdout: "{report}\n" }
+  })
+}
+
+test "a failure on the day exits with 1, and without a day every batch counts" with scenarios {
+  with_tool(() => {
+    day = check_day("2027-01-07", recipe_text, season_log())
+    expect day.exit_code == 1 and day.stdout.contains("line 27  2027-01-07 14:06  33.1  too hot")
+    expect outline(day)
+      == ["PASS  lot-3", "FAIL  lot-4", "2 batches on 2027-01-07: 1 passed, 1 failed"]
+
+    season = run_command("recipe log")
+    expect season.exit_code == 1
+    expect outline(season) == [
+      "FAIL  lot-1",
+      "PASS  lot-2",
+      "PASS  lot-3",
+      "FAIL  lot-4",
+      "4 batches: 2 passed, 2 failed",
+    ]
+  })
+}
+
+test "a recipe that only other days use has no total" with scenarios {
+  log = header
+    + rows_from("2027-01-05 09:00", "dark-milk-1", good_lot)
+    + rows_from("2027-01-05 11:00", "dark-2", hot_lot)
+    + rows_from("2027-01-06 09:00", "milk-3", good_milk)
+    + rows_from("2027-01-06 11:00", "dark-4", good_lot)
+  with_tool(() => {
+    write_file("recipe", day_book)
+    result = run_command("--day 2027-01-06 recipe -", input: log)
+    expect result.exit_code == 0
+    expect outline(result) == [
+      "PASS  milk-3",
+      "  recipe   Milk (batch name begins with milk-)",
+      "PASS  dark-4",
+      "  recipe   Dark (batch name begins with dark-)",
+      "1 batch of Dark: 1 passed, 0 failed",
+      "1 batch of Milk: 1 passed, 0 failed",
+      "2 batches on 2027-01-06: 2 passed, 0 failed",
+    ]
+  })
+}
+
+test "a UTC offset doesn't move a batch to another day" with scenarios {
+  log = header
+    + rows_from("2027-01-06 00:10", "east", good_lot, "+01:00")
+    + rows_from("2027-01-05 22:10", "west", hot_lot, "-05:00")
+  with_tool(() => {
+    result = check_day("2027-01-06", recipe_text, log)
+    expect result.exit_code == 0
+    expect outline(result) == ["PASS  east", "1 batch on 2027-01-06: 1 passed, 0 failed"]
+  })
+}
+
+test "a batch that runs past midnight gets its whole verdict on both days" with scenarios {
+  // The first has its holds on two days, and the second overheats at 00:00.
+  (start, temperatures, exit_code) = each(("23:57", good_lot, 0), ("23:54", hot_lot, 1))
+  log = header + rows_from("2027-01-05 {start}", "dark-1", temperatures)
+  recipe = each(recipe_text, day_book)
+  day = each("2027-01-05", "2027-01-06")
+  with_tool(() => {
+    result = check_day(day, recipe, log)
+    expect result.exit_code == exit_code
+    expect result.stdout == run_command("recipe log").stdout.replace("batch:", "batch on {day}:")
+  })
+}
+
+test "a day with no readings is refused by name" with scenarios {
+  recipe = each(recipe_text, "recipe Dark\nbatches lot-\n{recipe_text}")
+  with_tool(() => {
+    expect check_day("2027-01-16", recipe, season_log())
+      == refused("log: the log has no readings on 2027-01-16")
+  })
+}
+
+test "a day has to exist, and be written as YYYY-MM-DD" with scenarios {
+  day = each(
+    "2027-02-30",
+    "2027-02-29",
+    "2027-13-01",
+    "2027-01-00",
+    "2027-1-6",
+    "2027-01",
+    "20270106",
+    "06-01-2027",
+    "2027/01/06",
+    "2027-01-06T09:00",
+    "2027-01-+6",
+    "+027-01-06",
+    "today",
+    "",
+  )
+
+  with_tool(() => {
+    result = run_command("--day={day} recipe log")
+    expect result.exit_code == 2 and result.stdout == "" and result.stderr.contains("--day")
+  })
+}
+
+test "a fault on another day refuses the log, as it does without a day" with scenarios {
+  (recipe, rows) = each(
+    (recipe_text, "dark-1,2027-01-05 09:01,4b,"),
+    (recipe_text, "dark-1,2027-01-05 08:59,46,"),
+    (day_book, "dark-1,2027-01-05 09:01,46,Drak"),
+    (day_book, "dark-1,2027-01-05 09:01,46,Milk"),
+    (day_book, "ruby-1,2027-01-05 09:01,46,"),
+  )
+
+  today = rows_of("dark-2", good_lot, [""; 6])
+  log = "{recipe_header}dark-1,2027-01-05 09:00,46,Dark\n{rows}\n{today}"
+  day = each("2027-01-06", "2027-01-16")
+  with_tool(() => {
+    result = check_day(day, recipe, log)
+    expect result.exit_code == 2 and result.stderr.starts_with("temper: log, line 3: ")
+    expect result == run_command("recipe log")
+  })
+}
+
+test "the help mentions books and --day" with scenarios {
   with_tool(() => {
     expect run_command("--help").stdout.contains("a book of recipes")
+    expect run_command("--help").stdout.contains("--day YYYY-MM-DD")
   })
 }
 

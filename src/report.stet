@@ -1,5 +1,6 @@
 // Lays out the verdicts and their findings for a terminal.
 import printf
+import time { Date }
 import unicode
 import ./batches { Batch }
 import ./books { Reason }
@@ -37,8 +38,14 @@ fn citation_row(citation: Citation) -> List<Text> {
 }
 
 // Sums up the batches of one recipe, or all of them if none is named.
-pub fn summary(batch_count: Size, failed_count: Size, recipe_name: Str? = none) -> Text {
+pub fn summary(
+  batch_count: Size,
+  failed_count: Size,
+  recipe_name: Str? = none,
+  day: Date? = none,
+) -> Text {
   noun = if batch_count == 1 { "batch" } else { "batches" }
   of = recipe_name.map(name => " of {printf.replace_control_chars(name)}") else ""
-  "{batch_count} {noun}{of}: {batch_count - failed_count} passed, {failed_count} failed\n"
+  on = day.map(date => " on {date}") else ""
+  "{batch_count} {noun}{of}{on}: {batch_count - failed_count} passed, {failed_count} failed\n"
 }
