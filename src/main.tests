@@ -553,22 +553,34 @@ test "the help mentions books and --day" with scenarios {
 // A reading, and the name of its batch.
 data Row { name: Text, reading: Reading }
 
-fn expect_model_report(result: CommandResult, rows: [Row], recipe: Recipe) {
-  var names = List<Text>(), expected = List<Text>(), failed_count = 0
+// Whether a batch is left out, from the ticket's words and not the program's code.
+fn model_leaves_out(readings: [Reading], day: Str?) -> Bool {
+  day is some(date) and readings.all(reading => not reading.time_text.contains(date))
+}
+
+fn model_on(day: Str?) -> Text { day.map(date => " on {date}") else "" }
+
+fn expect_empty_day(result: CommandResult, day: Str?) {
+  expect result == refused("log: the log has no readings{model_on(day)}")
+}
+
+fn expect_model_report(result: CommandResult, rows: [Row], recipe: Recipe, day: Str? = none) {
+  var names = List<Text>(), expected = List<Text>(), passes = List<Bool>()
   for row in rows {
     if not names.any(name => name.equals_no_case_ascii(row.name)) { names.push(row.name) }
   }
 
   for name in names {
     readings = rows.filter(row => row.name.equals_no_case_ascii(name)).map(row => row.reading)
+    if model_leaves_out(readings, day) { continue }
     expected.append(model_section(printf.replace_control_chars(name), readings, recipe))
-    if not model_passes(readings, recipe) { failed_count += 1 }
+    passes.push(model_passes(readings, recipe))
   }
 
-  total = names.size.with_noun("batch", "batches")
-  expected.push("{total}: {names.size - failed_count} passed, {failed_count} failed")
+  if day is not none and passes.is_empty() { return expect_empty_day(result, day) }
+  expected.push(model_total(passes, model_on(day)))
   expect without_layout(result.stdout) == expected
-  expect result.exit_code == if failed_count == 0 { 0 } else { 1 }
+  expect result.exit_code == if passes.all(pass => pass) { 0 } else { 1 }
   expect result.stderr == ""
 }
 
@@ -611,9 +623,22 @@ table Stem | text: Str {
 
 data Page { plan: Plan, stems: List<Stem> }
 
+// When a batch begins by the logger's clock, in seconds after 1970 began, and how far that clock is
+// ahead of UTC.
+table Start  | seconds: Int | zone: Str | minutes_ahead: Int {
+  first_day  | 0            | "Z"       | 0
+  overnight  | 86_200       | "Z"       | 0
+  last_hour  | 85_800       | "-05:00"  | -300
+  first_hour | 86_400       | "+05:30"  | 330
+  no_offset  | 172_740      | ""        | 0
+}
+
+// The days that those batches may reach, and one that they don't.
+const season_days: [Str; 4] = ["1970-01-01", "1970-01-02", "1970-01-03", "1971-01-01"]
+
 // A batch is made for one page's recipe, which needn't be the one that it gets. Each of its namings
 // is a row and a page.
-data Lot { stem: Stem, page: u8, edits: List<Edit>, namings: List<(u8, u8)> }
+data Lot { stem: Stem, start: Start, page: u8, edits: List<Edit>, namings: List<(u8, u8)> }
 type Lots = List<Lot> where 1 <= it.size <= 4
 
 // What a page says, once it has given up any beginning that an earlier page has.
@@ -645,11 +670,12 @@ fn book_rows(lots: [Lot], book: [Listed], may_disagree: Bool) -> List<BookRow> {
   var rows = List<BookRow>()
   for number, lot in lots {
     name = "{lot.stem.text.upper_ascii()}{number}"
-    var at = Moment.epoch(), own = List<BookRow>()
+    var clock = Moment.from_seconds(lot.start.seconds), own = List<BookRow>()
     for (wait, temperature) in edited_batch(book[Int(lot.page) % book.size].recipe, lot.edits) {
-      at += wait
-      reading = Reading { line: 0, at, time_text: "{at}", temperature }
-      own.push(BookRow { name, reading, cell: "" })
+      clock += wait
+      at = clock - lot.start.minutes_ahead * 1m
+      time_text = "{clock}".replace("Z", lot.start.zone)
+      own.push(BookRow { name, reading: Reading { line: 0, at, time_text, temperature }, cell: "" })
     }
 
     for (row, page) in lot.namings {
@@ -692,7 +718,12 @@ fn expect_refused_by(result: CommandResult, row: BookRow, words: Str) {
   expect result.stderr.contains(words)
 }
 
-fn expect_model_book_report(result: CommandResult, rows: [BookRow], book: [Listed]) {
+fn expect_model_book_report(
+  result: CommandResult,
+  rows: [BookRow],
+  book: [Listed],
+  day: Str? = none,
+) {
   for row in rows.filter(row => row.cell != "") {
     first = rows.filter(other => other.name == row.name and other.cell != "")[0]
     if not first.cell.equals_no_case_ascii(row.cell) {
@@ -706,21 +737,34 @@ fn expect_model_book_report(result: CommandResult, rows: [BookRow], book: [Liste
     own = rows.filter(row => row.name == name)
     (listed, why) = model_choice(own, book) else return expect_refused_by(result, own[0], name)
     readings = own.map(row => row.reading)
+    if model_leaves_out(readings, day) { continue }
     var section = model_section(name, readings, listed.recipe)
     section.insert(1, "recipe {listed.name} ({why})")
     expected.append(section)
     outcomes.push((listed.name, model_passes(readings, listed.recipe)))
   }
 
+  if day is not none and outcomes.is_empty() { return expect_empty_day(result, day) }
   for listed in book {
     passes = outcomes.filter(outcome => outcome.0 == listed.name).map(outcome => outcome.1)
     if not passes.is_empty() { expected.push(model_total(passes, " of {listed.name}")) }
   }
 
-  expected.push(model_total(outcomes.map(outcome => outcome.1), ""))
+  expected.push(model_total(outcomes.map(outcome => outcome.1), model_on(day)))
   expect without_layout(result.stdout) == expected
   expect result.exit_code == if outcomes.all(outcome => outcome.1) { 0 } else { 1 }
   expect result.stderr == ""
+}
+
+fn book_text(book: [Listed], shared: MaxGap) -> Text {
+  "{shared.line}\n{book.map(listed => listed.text).join("")}"
+}
+
+fn log_text(rows: [BookRow]) -> Text {
+  recipe_header
+    + rows
+      .map(row => "{row.name},{row.reading.time_text},{row.reading.temperature},{row.cell}\n")
+      .join("")
 }
 
 // The model gives each batch its own recipe and no other, and chooses it in any order of the book.
@@ -736,16 +780,30 @@ test "under any book, in any order, a mixed day gets the whole report of a slow 
   last = Page { ..first, stems: each([], [Stem.letter, :seventy], Stem.all) }
   var book = listed_pages(others + [first, last], shared), rng = random.new(seed)
   rows = book_rows(lots, book, may_disagree)
-  log = recipe_header
-    + rows
-      .map(row => "{row.name},{row.reading.time_text},{row.reading.temperature},{row.cell}\n")
-      .join("")
-
+  log = log_text(rows)
   with_tool(
     () => for _ in 0..3 {
-      book_text = "{shared.line}\n{book.map(listed => listed.text).join("")}"
-      expect_model_book_report(check_files(book_text, log), rows, book)
+      expect_model_book_report(check_files(book_text(book, shared), log), rows, book)
       rng.shuffle(edit book)
+    }
+  )
+}
+
+test "under a book or a single recipe, each day of a season gets the whole report of a slow model" (
+  first: Page,
+  others: List<Page>,
+  lots: Lots,
+  may_disagree: Bool,
+) with scenarios {
+  book = listed_pages(others + [Page { ..first, stems: Stem.all }], :left_out)
+  rows = book_rows(lots, book, may_disagree)
+  log = log_text(rows)
+  plain = rows.map(row => Row { name: row.name, reading: row.reading })
+  single = first.plan.recipe_lines().join("\n")
+  with_tool(
+    () => for day in season_days {
+      expect_model_book_report(check_day(day, book_text(book, :left_out), log), rows, book, day)
+      expect_model_report(check_day(day, single, log), plain, first.plan.recipe(), day)
     }
   )
 }
