@@ -12,9 +12,21 @@ pub fn has_reading_on(batch: Batch, day: Date) -> Bool {
   batch.readings.any(reading => is_on(reading, day))
 }
 
+pub spec fn is_wanted(batch: Batch, day: Date?) -> Bool {
+  day is not some(wanted) or any reading in batch.readings { is_on(reading, wanted) }
+}
+
 // Keeps the batches that have a reading on the day, or all of them if there's no day. Each is kept
 // whole, since cutting one at midnight could hide an overheating, or break a good hold in two.
 pub fn select<T>(take items: List<T>, day: Date?, batch_of: fn(T) -> read Batch) -> List<T> {
+  spec given = old items
+  claim if succeeds {
+    identical(result, given.filter(item => is_wanted(batch_of(item), day)))
+  }
+
+  // A day with no batches has none that fails, so it would look like a good day.
+  claim fails == (day is not none and every item in given { not is_wanted(batch_of(item), day) })
+
   wanted = day else return items
   items.retain(item => has_reading_on(batch_of(item), wanted))
   if items.is_empty() {

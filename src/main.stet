@@ -133,6 +133,23 @@ fn parse_recipe_file(text: Str) -> RecipeFile {
 // Both files are read whole before anything is printed, since a later line may fail any batch.
 // The day's batches are chosen last, so that a fault on another day still refuses the log.
 fn run(options: Options) -> Outcome {
+  // A batch with no reading on the day is never shown.
+  claim before report.batch_section(batch, _, _, _) { days.is_wanted(batch, options.day) }
+
+  // Nor is it counted. Every other batch is, with all of its readings, so midnight hides nothing.
+  claim before print_report(batches, _, _) {
+    batches.size > 0 and any log_file.parse(_, _) returned whole {
+      batches == whole.filter(batch => days.is_wanted(batch, options.day))
+    }
+  }
+
+  claim before print_book_report(assignments, _, _) {
+    assignments.size > 0
+      and any Book.assign(_, _) returned whole {
+        assignments == whole.filter(assignment => days.is_wanted(assignment.batch, options.day))
+      }
+  }
+
   recipes = load("{options.recipe}", options.recipe.path(), parse_recipe_file)
   log_path = options.log.path()
   log_name = if log_path is none { "standard input" } else { options.log.text() }
