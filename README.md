@@ -108,6 +108,28 @@ book's order. Without its findings, the example's is:
 books. It covers every batch, its report has none of these lines, a `batches` line in it is refused,
 and any `recipe` column in the log is ignored.
 
+## One day of a growing log
+
+    tmp/main --day 2027-01-06 examples/day.recipes examples/season.csv
+
+That checks only the batches that have a reading on that day, and prints
+[examples/season-report.txt](examples/season-report.txt). It works with a single recipe too, and
+with `-` as the log. Without most of its findings, the example's report is:
+
+    PASS  dark-42
+    FAIL  dark-43
+          line 21  2027-01-07 00:00  32.9  too hot
+    2 batches of Dark: 1 passed, 1 failed
+    2 batches on 2027-01-06: 1 passed, 1 failed
+
+- A reading's day is the date that's written in its time cell, whatever UTC offset follows it.
+- Any other batch is left out of the report, the totals and the exit code, and a recipe that only
+  such batches use gets no total. Line numbers are still those of the whole log.
+- **A batch that runs past midnight is judged whole,** and counts on both days. So `dark-43` fails
+  on the 6th for overheating just after midnight.
+- The exit code is 2, with no report, if the day has no readings, doesn't exist or isn't written as
+  YYYY-MM-DD. Whatever refuses a log or a recipe still does, whichever day the fault is on.
+
 ## When a batch passes
 
 - It has a melt hold, then a cool hold, then a warm hold. A hold is a run of readings that are all
@@ -141,6 +163,15 @@ With a book:
 - A batch's verdict and findings are worked out from its own readings and the recipe chosen for it,
   and from nothing else.
 
+With `--day`:
+
+- A batch with no reading on the day is never shown.
+- The report and its outcome are worked out from exactly the batches that have one, in their order,
+  each with all of its readings. If there are none, no report is begun. Without the option, no batch
+  is left out.
+
+Which day a reading is on, and the adding up of the totals, are only tested.
+
 Of any batch, under any recipe:
 
 - A batch that passes has three unbroken holds in order, none of which spans a long gap. So it took
@@ -161,9 +192,10 @@ Of the findings, which the report is printed from:
   hot, and only blamed readings are.
 - A pass has only findings that are ok. A failure has one that failed, with a reading to point to.
 
-Also, once the report is written, the command's outcome is success exactly when every batch passes.
-And a recipe that's accepted, alone or in a book, has no band upside down, no negative hold time, a
-max-gap above zero, and a ceiling that isn't below the whole cool band or the whole warm band.
+Also, once the report is written, the command's outcome is success exactly when every batch in it
+passes. And a recipe that's accepted, alone or in a book, has no band upside down, no negative hold
+time, a max-gap above zero, and a ceiling that isn't below the whole cool band or the whole warm
+band.
 
 ### Only tested
 
@@ -175,6 +207,7 @@ max-gap above zero, and a ceiling that isn't below the whole cool band or the wh
 | That a recipe's numbers are the ones in its file, that a comment hides no line, and that a good recipe is accepted | Generated recipes are read back. Each line is ended with every kind of line break |
 | That each recipe in a book has the settings and beginnings of its own lines, or else the shared max-gap, and that a bad book is refused by the right line | Generated books are read back, and each fault is put in a sample book |
 | That reordering a book's file changes nothing but the order of the totals, that a log is refused by the right line if a recipe isn't settled, and the report's recipe lines and totals | Generated mixed days go through the whole command, under books in several orders, and are compared with a slow model |
+| Which day a reading is on, a day's totals, and that a bad day or a fault on another day is refused | Each form of time is tried at both ends of a day, and so are bad days and faults. Each day of generated logs, with overnight batches and UTC offsets, is compared with a slow model |
 | That some batch could pass a recipe that's accepted | Recipes with their bands and ceiling in every order are tried on batches |
 | Which near misses are shown, that each overheating is cited by its highest reading, the rest of the ceiling's finding, and all of the printed words and numbers | Every line of the report is compared with a slow model (src/model.tests), under generated recipes, and on every short ending of each phase |
 | That main hands the two files to the proved parts, and the exit code for each outcome | The same comparison, through the whole command, and scripts that run the built program |

@@ -21,6 +21,9 @@ diff "$examples/report.txt" out
 expect_exit 1 "$PROGRAM" day.recipes day.csv > out
 diff "$examples/day-report.txt" out
 
+expect_exit 1 "$PROGRAM" --day 2027-01-06 day.recipes "$examples/season.csv" > out
+diff "$examples/season-report.txt" out
+
 grep -E '^(batch|good),' batches.csv | expect_exit 0 "$PROGRAM" dark.recipe - > out
 grep -qx '1 batch: 1 passed, 0 failed' out
 

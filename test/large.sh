@@ -53,3 +53,17 @@ code=0
 [ "$(grep -c '^  recipe .*(named on line' out)" = 250000 ]
 [ "$(grep -c '^10000 batches of Origin [0-9]*: 0 passed, 10000 failed$' out)" = 50 ]
 [ "$(tail -n 1 out)" = '500000 batches: 0 passed, 500000 failed' ]
+
+# Half a million batches again, which take turns at 25 days. One day is checked, both ways.
+awk 'BEGIN {
+  print "batch,time,temperature"
+  for (i = 0; i < 500000; i++) printf "%d-%d,2027-01-%02d 09:00,46\n", i % 50, i, 1 + i % 25
+}' > log.csv
+for recipes in dark.recipe fifty.recipes; do
+  code=0
+  "$PROGRAM" --day 2027-01-25 "$recipes" log.csv > out || code=$?
+  [ "$code" = 1 ]
+  grep -q '^      line 500001  2027-01-25 09:00 ' out
+  [ "$(tail -n 1 out)" = '20000 batches on 2027-01-25: 0 passed, 20000 failed' ]
+done
+[ "$(grep -c ' batches of Origin ' out)" = 2 ]
