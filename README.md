@@ -142,10 +142,15 @@ with `-` as the log. Without most of its findings, the example's report is:
 
 ### Proved
 
+The proofs cover reading a log, choosing recipes and a day's batches, and judging each batch.
+**What's printed is only tested,** including each PASS or FAIL, the totals, and that every batch
+that was judged appears. So are the exit code, and that the command joins the proved steps correctly.
+
 Of any log that's accepted:
 
 - Each row reaches its own batch exactly once, in the log's order, with the time and temperature
   from its own cells. A batch has no other readings, and only a row of blank cells is skipped.
+  Which names count as the same batch is only tested.
 - It has just one batch, time and temperature column, and each row below the header has as many
   cells as the header.
 - No cell holds an LF or a CR, even in the header or a blank row.
@@ -155,22 +160,21 @@ With a book:
 
 - A log that's accepted has at most one recipe column. A batch takes its recipe from the first of
   its own rows that names one. That recipe is in the book, and no row of the batch names another.
-- Any other batch gets the recipe with the longest beginning that its name has. The log is refused
-  for want of a recipe exactly when one of those batches has none of the book's beginnings.
-- Two books that have the same recipes, with the same beginnings, choose the same recipe for a
-  batch, whatever their order.
-- No recipe's name and no beginning is empty, or is in the book twice.
-- A batch's verdict and findings are worked out from its own readings and the recipe chosen for it,
-  and from nothing else.
+- Any other batch gets the recipe with the longest beginning that its name has. If its name has
+  none of them, the log is refused. No other batch is refused for having no recipe.
+- The order of the book's recipes doesn't change which one a batch gets.
+- No recipe's name and no beginning is empty, and no two recipes share one.
+- A batch is judged by its own readings and the recipe chosen for it, and by nothing else.
+
+That the book's file is read into the right recipes, settings and beginnings is only tested.
 
 With `--day`:
 
 - A batch with no reading on the day is never shown.
-- The report and its outcome are worked out from exactly the batches that have one, in their order,
-  each with all of its readings. If there are none, no report is begun. Without the option, no batch
-  is left out.
+- Exactly the batches that have one are kept for judging, in their order, each with all of its
+  readings. If there are none, there's no report. Without the option, every batch is kept.
 
-Which day a reading is on, and the adding up of the totals, are only tested.
+Which day a reading is on is only tested.
 
 Of any batch, under any recipe:
 
@@ -179,23 +183,25 @@ Of any batch, under any recipe:
 - In a batch that passes, no reading above the ceiling and no long gap follows a complete cool hold
   that came after the melt hold.
 - A batch that has the three holds in order is failed only for such a reading or gap.
-- A phase is missed only if it has no hold after any holds of the phases before it. Otherwise the
-  verdict names its first hold after the previous phase's.
-- The verdict blames every reading above the ceiling and every long gap from the end of the cool
-  hold on, once each, and no others.
-- The search for near misses lists every unbroken stretch in the band, whole and once.
+- A phase is missed only if it has no hold that follows the earlier phases' holds. Otherwise the
+  first such hold is the one that counts.
+- From the end of the cool hold on, every reading above the ceiling and every long gap counts
+  against the batch, once each. No others do.
+- For a missed hold, the search for near misses finds every unbroken stretch in the band after the
+  previous hold, whole and once. The report shows at most three.
 
-Of the findings, which the report is printed from:
+Of a batch's findings, which its melt, cool, warm and ceiling lines are printed from:
 
-- Each phase's status is the verdict's, and a hold is cited by its first and last readings.
-- Each long gap that's blamed is cited. An overheated batch has at least one reading cited as too
-  hot, and only blamed readings are.
+- A phase is ok exactly when its hold was found, and then cites that hold's first and last readings.
+- Each long gap that counts against the batch is cited. So is at least one reading of a batch that
+  overheated, and only readings that count against it are cited as too hot.
 - A pass has only findings that are ok. A failure has one that failed, with a reading to point to.
 
-Also, once the report is written, the command's outcome is success exactly when every batch in it
-passes. And a recipe that's accepted, alone or in a book, has no band upside down, no negative hold
-time, a max-gap above zero, and a ceiling that isn't below the whole cool band or the whole warm
-band.
+The step that writes the report answers "all passed" exactly when every batch that it was given
+passes. Turning that answer into the exit code is only tested.
+
+A recipe that's accepted, alone or in a book, has no band upside down, no negative hold time, a
+max-gap above zero, and a ceiling that isn't below the whole cool band or the whole warm band.
 
 ### Only tested
 
@@ -209,8 +215,8 @@ band.
 | That reordering a book's file changes nothing but the order of the totals, that a log is refused by the right line if a recipe isn't settled, and the report's recipe lines and totals | Generated mixed days go through the whole command, under books in several orders, and are compared with a slow model |
 | Which day a reading is on, a day's totals, and that a bad day or a fault on another day is refused | Each form of time is tried at both ends of a day, and so are bad days and faults. Each day of generated logs, with overnight batches and UTC offsets, is compared with a slow model |
 | That some batch could pass a recipe that's accepted | Recipes with their bands and ceiling in every order are tried on batches |
-| Which near misses are shown, that each overheating is cited by its highest reading, the rest of the ceiling's finding, and all of the printed words and numbers | Every line of the report is compared with a slow model (src/model.tests), under generated recipes, and on every short ending of each phase |
-| That main hands the two files to the proved parts, and the exit code for each outcome | The same comparison, through the whole command, and scripts that run the built program |
+| Which near misses are shown, that each overheating is cited by its highest reading, the rest of the ceiling's finding, that every batch is printed, and all of the printed words and numbers | Every line of the report is compared with a slow model (src/model.tests), under generated recipes, and on every short ending of each phase |
+| That the command joins the proved steps correctly, and its exit code | The same comparison, through the whole command, and scripts that run the built program |
 
 Indexes and arithmetic that aren't proved safe are checked as the program runs, and the proofs are
 about runs that finish. The scripts include logs of half a million readings. The log is held in
