@@ -69,3 +69,69 @@ Each of these looks deliberate, or is a known gap. I ran each, and each could hu
    fails.
 7. **Should times need a UTC offset?** Without one, an hour's dropout while the clocks go back still
    passes, as README.md warns. The same readings with offsets fail.
+
+## 2027-01-06, a second review, of commit 6825e6b
+
+One more bug, which only touches names in Turkish or Azerbaijani. The code hasn't changed since the
+review above, so its two bugs and seven questions are still open.
+
+### What I tried
+
+- 6,000 generated batches against a separate model of the findings: which readings are cited, and
+  each stretch's number, length and shortfall. They had overlapping bands, many ties, blank rows,
+  mixed line endings, and steps from a microsecond to hours. Everything agreed.
+- 3,000 logs with several faults at once, where the first was always named. 5,000 damaged pairs of
+  book and log, with no panic, and no report beside a refusal.
+- Ways to write a length of time, a time and a temperature that could be misread, such as `2M`,
+  `1,5m` and `33C`. Each was read rightly or refused. Names in capitals, and lookalikes.
+- Slips on the command line, such as an empty `--day`, slow pipes, and closed standard streams.
+- 600 runs while the log was being added to, in whole rows, or replaced. Every report was right.
+- A log of 4.4 GB through a pipe, whose last reading was rightly cited. A million readings with 60
+  other columns took 509 MB, which is a little over README.md's 400 bytes a reading.
+
+The commands below need the same `stet build` and tmp/one.recipe as those above.
+
+### Bug
+
+**1. A Turkish name in capitals is taken for another name, so an overheated batch can pass.**
+`FINDIK` is `fındık` (hazelnut) in capitals, as `BİTTER` is `bitter`. Neither pair is matched.
+
+    sed 's/dark-milk-/dark-fındıklı-/' examples/day.recipes > tmp/nut.recipes
+    sed '15,$d; s/dark-42/DARK-FINDIKLI-42/' examples/season.csv > tmp/nut.csv
+    tmp/main --day 2027-01-06 tmp/nut.recipes tmp/nut.csv
+
+- Right answer: `FAIL` as Dark milk and exit 1, for the 31.7 on line 14, as when the batch is
+  written `dark-fındıklı-42`. README.md says that case is ignored in beginnings.
+- What it did: `PASS  DARK-FINDIKLI-42`, as Dark, and exit 0.
+
+The same goes for the rows of one batch:
+
+    sed 's/dark-43/Fındık-43/; 21s/Fındık/FINDIK/' examples/season.csv > tmp/caps.csv
+    tmp/main --day 2027-01-06 tmp/one.recipe tmp/caps.csv
+
+- Right answer: `FAIL  Fındık-43` and exit 1, for the 32.9 on line 21, as with `Crème` and `CRÈME`.
+  NOTES.md says that names are the same batch "if they differ only in case", with no exception.
+- What it did: `PASS  Fındık-43` and exit 0. Without `--day` it still passes, and a second batch,
+  `FINDIK-43`, fails.
+
+### For the owner to decide
+
+Each of these looks deliberate, or is a known gap. I ran each, and each could hurt.
+
+1. **Should a ceiling above the whole melt band be refused?** With `ceiling 90.5`, in Fahrenheit,
+   and bands in Celsius, every batch of examples/season.csv passes, even with line 21 raised to 48,
+   where it has melted again. The opposite mix of units is refused.
+2. **Should anything between the holds matter, apart from the ceiling?** NOTES.md says not. So a
+   batch passes that was melted on the 2nd, and has no more readings until its cool hold on the
+   6th. So does one that reached 95 after its melt hold, or fell to 15 after its cool hold.
+3. **Should several readings in one minute, with no seconds, get a warning?** A spreadsheet may drop
+   the seconds when it saves a log. Readings in the cool band at just 09:02:50 and 09:03:00 fail a
+   hold of 1m. The same log without its seconds passes.
+4. **Should a second `--day` be refused?** Only the last counts. With line 21 of examples/season.csv
+   removed, `--day 2027-01-05 --day 2027-01-06` exits with 0, though `dark-41` failed on the 5th. So
+   does `--day 2027-02-30 --day 2027-01-06`.
+5. **Should a missing space be ignored in a name?** README.md says that "spacing" is ignored, but
+   it's only the kind and number of spaces. With `dark` listed for Dark and `dark milk` for Dark
+   milk, `DarkMilk 42` passes as Dark, though it fails as Dark milk.
+6. **Should a header that's repeated lower down be skipped?** A logger may write it again when it
+   restarts. That refuses every day of the season, until the line is removed by hand.
