@@ -372,6 +372,60 @@ test "a recipe's name or a beginning can't forge a line of the report" with scen
   })
 }
 
+// Dark takes what begins with dark-. Dark milk has the lower ceiling, and its list is on line 8.
+fn dark_milk_book(beginnings: Str, name: Str = "Dark milk") -> Text {
+  settings = recipe_text.replace("31 to 32", "30 to 31").replace("32.5", "31.5")
+  "recipe Dark\nbatches dark-\n{recipe_text}\nrecipe {name}\nbatches {beginnings}\n{settings}\n"
+}
+
+const good_dark_milk = "46 47 27.5 27.4 30.4 30.7"
+const hot_dark_milk = "46 47 27.5 27.4 31 31 31.7"  // This would pass as Dark.
+
+test "a # before a digit is part of a name or a beginning, and the list goes on" with scenarios {
+  book = dark_milk_book("blend #2, dark-milk-  # not blend #7", "Blend #2  # dark milk")
+      .replace("Dark\n", "Dark  # was #old\n")
+      .replace("dark-\n", "dark-  #\n")
+      .replace("32.5\n", "32.5 #2nd try\n#batches blend\n")
+    + "recipe Blend #3\n{recipe_text.replace("32.5", "50")}"
+  log = header
+    + rows_of("dark-milk-3", hot_dark_milk)
+    + rows_of("Blend #2 a", good_dark_milk)
+    + rows_of("dark-1", good_dark)
+  with_tool(() => {
+    result = check_files(book, log)
+    expect result.exit_code == 1
+    expect outline(result) == [
+      "FAIL  dark-milk-3",
+      "  recipe   Blend #2 (batch name begins with dark-milk-)",
+      "PASS  Blend #2 a",
+      "  recipe   Blend #2 (batch name begins with blend #2)",
+      "PASS  dark-1",
+      "  recipe   Dark (batch name begins with dark-)",
+      "1 batch of Dark: 1 passed, 0 failed",
+      "2 batches of Blend #2: 1 passed, 1 failed",
+      "3 batches: 2 passed, 1 failed",
+    ]
+  })
+}
+
+test "listing blend #2 gives no recipe to blend #7" with scenarios {
+  log = header + rows_of("dark-milk-3", good_dark_milk) + rows_of("blend #7", good_dark_milk)
+  with_tool(() => {
+    result = check_files(dark_milk_book("blend #2, dark-milk-"), log)
+    expect result.exit_code == 2 and result.stdout == ""
+    expect result.stderr.starts_with(`temper: log, line 8: the batch "blend #7" has no recipe`)
+  })
+}
+
+test "a # that could be a name or a comment refuses the book" with scenarios {
+  log = header + rows_of("dark-milk-3", hot_dark_milk)
+  with_tool(() => {
+    expect check_files(dark_milk_book("milk- #old, dark-milk-"), log) == refused(
+      "recipe, line 8: a # here needs a space after it to begin a comment, or a digit to be part of a name"
+    )
+  })
+}
+
 // Makes a batch's rows, with a reading each minute from `start`, and `zone` after each time.
 fn rows_from(start: Str, name: Str, temperatures: Str, zone: Str = "") -> Text {
   var at = time.parse("{start}:00Z") else panic("not a time"), rows = ""
