@@ -131,3 +131,70 @@ test "any book reads back as it was written, with each recipe's lines in any ord
     for letter in ["a", "b"] { expect book.beginnings["{letter}{index}-"].position == index }
   }
 }
+
+// A word of a name or a beginning. It's unclear if a # in it could be meant as a comment.
+table Word | text: Str | is_unclear: Bool {
+  plain    | "dark-"   | false
+  accented | "café"    | false
+  number   | "#2"      | false
+  joined   | "no#90"   | false
+  two      | "#0#1b"   | false
+  tag      | "#old"    | true
+  doubled  | "##2"     | true
+  late     | "#2é#-"   | true
+}
+
+type Words = List<Word> where 1 <= it.size <= 3
+type Phrases = List<Words> where 1 <= it.size <= 3
+
+table Comment | text: Str {
+  left_out    | ""
+  empty       | " #"
+  touching    | "# old"
+  listing     | "  # a, #2, #old ##"
+  tabbed      | "\t#\t2"
+  no_break    | " #\u{a0}old"
+}
+
+test "all that's written before a comment counts in full, or the book is refused by that line" (
+  phrases: Phrases,
+) {
+  // Each is made longer than the one before it, so that no two are the same.
+  var written = List<Text>()
+  for index, words in phrases {
+    written.push(words.map(word => word.text).join(" ") + "x".repeat(index))
+  }
+
+  (line, keyword) = each((9, "Recipe"), (10, "BATCHES"))
+  text = book_with(line, "{keyword} {written.join(", ")}{each(Comment.all).text}")
+  if phrases.any(words => words.any(word => word.is_unclear)) {
+    expect parse(text) fails InputError { line: some(at), .. } and at == line
+  } else if line == 9 {
+    expect book_of(text).recipes[1].name == written.join(", ")
+  } else {
+    expect book_of(text).beginnings.values()[2..].map(beginning => beginning.text) == written
+  }
+}
+
+// Every kind of white space is below U+3001, and so are the digits of many scripts.
+test "the character after a # settles whether it's in a name, begins a comment or is refused" {
+  for code in u32(0)..=0x3001 {
+    c = Char.of(code) else continue
+    if c is '\n'..='\r' | '\u{85}' | '\u{2028}' | '\u{2029}' { continue }  // These end a line.
+    line = "recipe Milk #{c}x"
+    if "0123456789".contains("{c}") {
+      expect book_of(book_with(9, line)).recipes[1].name == "Milk #{c}x"
+    } else if c.is_space() {
+      expect book_of(book_with(9, line)).recipes[1].name == "Milk"
+    } else {
+      expect refusal(9, line).starts_with("9: a # here")
+    }
+  }
+}
+
+test "on any other line of a book, every # begins a comment" {
+  line = each(1, 4, 5, 6, 7, 8, 15)
+  comment = each("#2", "#old", "##", "#recipe Milk #old", "#batches a")
+  expect book_of(book_with(line, "{book_lines[line - 1]}{each("", " ")}{comment}")).recipes
+    == book_of(book_lines.join("\n")).recipes
+}
