@@ -30,6 +30,7 @@ with the same verdict, and its findings may cite the other day's lines.
 12. Reordering the book's recipes never changes which one a batch gets.
 13. A batch with no reading on the day that I ask for is never shown or counted.
 14. Without `--day`, every batch is shown and counted, and no total names a day.
+15. Every beginning that I list before a comment counts in full, or my book is refused.
 
 ## Other rules
 

@@ -82,6 +82,16 @@ A recipe may have one `batches` line, which lists beginnings of batch names betw
 plain text, with no wildcards. Case and spacing are ignored in them, and in recipes' names, as they
 are in batch names.
 
+On a `recipe` or `batches` line, what a `#` means depends on what comes straight after it:
+
+- **A digit, 0 to 9:** it's part of the name or beginning, as in `batches blend #2, dark-milk-`.
+- **White space or the line's end:** it begins a comment, which may hold any other `#`.
+- **Anything else,** as in `#old`: it could be either, so the book is refused.
+
+On any other line, every `#` begins a comment.
+
+Each batch's recipe is chosen like this:
+
 1. If the log has a `recipe` column, any one row can name the recipe for its whole batch. A blank
    cell says nothing, and the rest have to agree, and name a recipe that's in the book.
 2. Otherwise the batch gets the recipe with the longest beginning that its name has. So
@@ -212,6 +222,7 @@ max-gap above zero, and a ceiling that isn't below the whole cool band or the wh
 | That each row is one line of the file, since the proof takes the rows as the CSV library finds them, and that an open quote is refused by its own line | Two quotes are put at every pair of places in a log, and in generated rows that have other slips too. A line break is put in any cell of any kind of row |
 | That a recipe's numbers are the ones in its file, that a comment hides no line, and that a good recipe is accepted | Generated recipes are read back. Each line is ended with every kind of line break |
 | That each recipe in a book has the settings and beginnings of its own lines, or else the shared max-gap, and that a bad book is refused by the right line | Generated books are read back, and each fault is put in a sample book |
+| That a name or a list of beginnings counts in full up to its comment, or the book is refused | Names and lists are generated with every kind of `#` and comment, and read back. Each character up to U+3001, which takes in all white space, is tried after a `#` |
 | That reordering a book's file changes nothing but the order of the totals, that a log is refused by the right line if a recipe isn't settled, and the report's recipe lines and totals | Generated mixed days go through the whole command, under books in several orders, and are compared with a slow model |
 | Which day a reading is on, a day's totals, and that a bad day or a fault on another day is refused | Each form of time is tried at both ends of a day, and so are bad days and faults. Each day of generated logs, with overnight batches and UTC offsets, is compared with a slow model |
 | That some batch could pass a recipe that's accepted | Recipes with their bands and ceiling in every order are tried on batches |

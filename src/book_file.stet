@@ -2,7 +2,7 @@
 //
 //     max-gap 2m  # for each recipe that has none of its own
 //     recipe Dark
-//     batches dark-, 70%
+//     batches dark-, 70%, blend #2  # A comment here needs a space after its mark.
 //     melt 45 to 50 for 3m
 import unicode
 import ./books { Book, NamedRecipe }
@@ -50,10 +50,28 @@ fn read_shared_max_gap(lines: [Str]) -> Duration {
 fn add_recipe(edit book: Book, entries: Map<Text, Entry>, shared_max_gap: Duration) {
   heading = entries["recipe"]
   recipe = read_recipe(entries, shared_max_gap)
-  named = NamedRecipe { name: heading.text, line: heading.line, recipe }
+  named = NamedRecipe { name: without_comment(heading), line: heading.line, recipe }
   if entries.get("batches") is some(batches) {
-    book.add(named, batches.text.split(',').map(text => unicode.trim(text)), batches.line)
+    beginnings = without_comment(batches).split(',').map(text => unicode.trim(text))
+    book.add(named, beginnings, batches.line)
   } else {
     book.add(named, [], heading.line)
   }
+}
+
+// A name may hold a #, as "blend #2" does. One such as "#old" isn't guessed at, since taking it for
+// a comment would drop the rest of a list.
+fn without_comment(entry: Entry) -> Str {
+  for at, byte in entry.text.bytes {
+    if byte != '#' { continue }
+    match entry.text[at + 1..].chars.first() {
+      some('0'..='9') => {}
+      some(next) if not next.is_space() => fail entry.error(
+        "a # here needs a space after it to begin a comment, or a digit to be part of a name"
+      )
+      else => return unicode.trim(entry.text[..at])
+    }
+  }
+
+  unicode.trim(entry.text)
 }

@@ -63,7 +63,7 @@ test "names and beginnings keep their spelling, without the spaces around them o
 }
 
 test "a name that's empty or taken is refused" {
-  expect refusal(9, each("recipe", "recipe # Milk", "recipe#Milk", "recipe \u{200b}"))
+  expect refusal(9, each("recipe", "recipe # Milk", "recipe# Milk", "recipe \u{200b}"))
     == "9: this recipe has no name"
   expect refusal(9, "recipe DARK") == `9: "DARK" is already the name of the recipe on line 2`
 }
@@ -134,7 +134,7 @@ test "any book reads back as it was written, with each recipe's lines in any ord
 
 // A word of a name or a beginning. It's unclear if a # in it could be meant as a comment.
 table Word | text: Str | is_unclear: Bool {
-  plain    | "dark-"   | false
+  plain    | "ruby-"   | false
   accented | "café"    | false
   number   | "#2"      | false
   joined   | "no#90"   | false
@@ -190,6 +190,12 @@ test "the character after a # settles whether it's in a name, begins a comment o
       expect refusal(9, line).starts_with("9: a # here")
     }
   }
+}
+
+test "a # straight after the keyword follows the same rule" {
+  expect book_of(book_with(9, "recipe#2")).recipes[1].name == "#2"
+  expect refusal(9, "recipe#Milk").starts_with("9: a # here")
+  expect refusal(10, "batches#old").starts_with("10: a # here")
 }
 
 test "on any other line of a book, every # begins a comment" {

@@ -6,7 +6,6 @@
 //     ceiling 32.5
 //     max-gap 90s
 import time
-import unicode
 import ./input { InputError, read_temperature }
 import ./recipes { Phase, Recipe, Temperature }
 
@@ -15,7 +14,7 @@ pub const default_max_gap = 90s
 
 pub const settings: [Str] = ["melt", "cool", "warm", "ceiling", "max-gap"]
 
-// What follows a keyword, as it's written and as words.
+// What follows a keyword: all of it as it's written, and the words that come before any #.
 pub data Entry { line: Size, text: Text, words: List<Text> }
 
 pub spec fn is_sensible(recipe: Recipe) -> Bool {
@@ -55,10 +54,10 @@ pub fn read_recipe(entries: Map<Text, Entry>, usual_max_gap: Duration) -> Recipe
 
 pub fn lines_of(text: Str) -> List<Str> { text.trim_prefix("\u{feff}").lines() }
 
-// Returns a line's first word and what follows it, up to any comment.
+// Returns a line's first word and all that follows it, or none if it has only a comment.
 pub fn split_line(line: Str) -> (Str, Str)? {
-  content = line.cut('#').0.trim()
-  word = try content.words().first()
+  content = line.trim()
+  word = try content.cut('#').0.words().first()
   (word, content[word.size..])
 }
 
@@ -68,8 +67,8 @@ pub fn read_entries(lines: [Str], first_line: Size, keywords: [Str]) -> Map<Text
     refuse_line_breaks(line, first_line + index)
     (first_word, rest) = split_line(line) else continue
     keyword = first_word.lower_ascii()
-    words: List<Text> = rest.words().map(word => "{word}")
-    entry = Entry { line: first_line + index, text: unicode.trim(rest), words }
+    words: List<Text> = rest.cut('#').0.words().map(word => "{word}")
+    entry = Entry { line: first_line + index, text: rest, words }
     if not keywords.has(keyword) {
       fail entry.error("\"{first_word}\" isn't one of {keywords.join(", ")}")
     }
