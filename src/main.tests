@@ -175,6 +175,17 @@ test "a ceiling below the whole cool band is refused, but one at its lower end i
   })
 }
 
+test "a ceiling above the melt band is refused, but one at its top isn't" with scenarios {
+  ceiling = each("90.5", "325", "50.000001")
+  with_tool(() => {
+    expect check_files(dark_recipe.replace("32.5", ceiling), log_of("{dark_pass} 48")) == refused(
+      "recipe, line 4: the ceiling is above the whole melt band, so a batch could melt again and pass"
+    )
+
+    expect check_files(dark_recipe.replace("32.5", "50"), log_of(dark_pass)).exit_code == 0
+  })
+}
+
 const day_book = """
   max-gap 2m  # the logger's
 
@@ -347,6 +358,16 @@ test "a recipe that lacks a setting is refused, though no batch uses it" with sc
   with_tool(() => {
     expect check_files(book, header + rows_of("dark-1", good_dark))
       == refused("recipe, line 7: the recipe has no ceiling line")
+  })
+}
+
+test "a ceiling above its own melt band refuses the book, used or not" with scenarios {
+  log = header + each(rows_of("dark-1", good_dark), rows_of("milk-1", good_milk))
+  with_tool(() => {
+    // Milk melts at 40 to 45, and the other recipes at 45 to 50.
+    result = check_files(day_book.replace("30.5", "46"), log)
+    expect result.exit_code == 2 and result.stdout == ""
+    expect result.stderr.starts_with("temper: recipe, line 23: the ceiling is above")
   })
 }
 
