@@ -6,8 +6,10 @@
 //     ceiling 32.5
 //     max-gap 90s
 import time
+import ./batches { Batch }
 import ./input { InputError, read_temperature }
 import ./recipes { Phase, Recipe, Temperature }
+import ./verdicts { judge }
 
 // This allows for a reading each minute that comes a little late, but not for a missed one.
 pub const default_max_gap = 90s
@@ -23,7 +25,19 @@ pub spec fn is_sensible(recipe: Recipe) -> Bool {
   })
     and recipe.ceiling >= recipe.cool.low
     and recipe.ceiling >= recipe.warm.low
+    and recipe.ceiling <= recipe.melt.high
     and recipe.max_gap > 0s
+}
+
+// Whatever slip a ceiling has, it never lets a cooled batch pass that got hotter than its melt
+// band.
+pub proof fn ceiling_is_never_off(batch: Batch, recipe: Recipe) {
+  require is_sensible(recipe)
+
+  claim if judge(batch, recipe).passed() {
+    judge(batch, recipe).cool is some(cool)
+      and every reading in batch.readings[cool.last..] { reading.temperature <= recipe.melt.high }
+  }
 }
 
 pub fn parse(text: Str) -> Recipe {
