@@ -67,9 +67,9 @@ with the same verdict, and its findings may cite the other day's lines.
 - Only LF and CR break a line of a log. So a cell may hold a vertical tab, a form feed, U+0085,
   U+2028 or U+2029, and what follows it is part of that cell, however an editor shows it.
 - A recipe's lines may come in any order, and each only once. It's refused if a band is upside down,
-  max-gap is zero, or the ceiling is below the whole cool band or the whole warm band. The ceiling
-  may be inside either band, even at its lower end, and still applies. A hold of 0s needs one
-  reading in the band.
+  max-gap is zero, or the ceiling is below the whole cool band, below the whole warm band or above
+  the whole melt band. The ceiling may be inside any band, even at either end, and still applies. A
+  hold of 0s needs one reading in the band.
 - For a missed hold, the report shows the three longest stretches, or the closest reading if there
   were none. The phases after it aren't judged.
 - If a batch had a missed phase's hold, but it began too early, the headline ends "after the melt

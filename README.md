@@ -31,7 +31,8 @@ fails, 2 if the command line or a file can't be used, and 3 if the report couldn
     max-gap 90s  # optional, and 90s if it's left out
 
 Write times as `90s`, `5m` or `1m30s`. Temperatures are plain numbers, in Celsius or Fahrenheit, so
-long as the log uses the same.
+long as the log uses the same. A ceiling above the top of the melt band is refused, since a slip
+such as `325` for `32.5` would switch it off.
 
 ## The log
 
@@ -211,7 +212,9 @@ The step that writes the report answers "all passed" exactly when every batch th
 passes. Turning that answer into the exit code is only tested.
 
 A recipe that's accepted, alone or in a book, has no band upside down, no negative hold time, a
-max-gap above zero, and a ceiling that isn't below the whole cool band or the whole warm band.
+max-gap above zero, and a ceiling that isn't below the whole cool band or the whole warm band, or
+above the top of the melt band. So no batch passes that got hotter than its melt band after its cool
+hold.
 
 ### Only tested
 

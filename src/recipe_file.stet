@@ -63,6 +63,12 @@ pub fn read_recipe(entries: Map<Text, Entry>, usual_max_gap: Duration) -> Recipe
     fail ceiling_entry.error("the ceiling is below the whole cool band, so no batch could pass")
   }
 
+  if ceiling > melt.high {
+    fail ceiling_entry.error(
+      "the ceiling is above the whole melt band, so a batch could melt again and pass"
+    )
+  }
+
   Recipe { melt, cool, warm, ceiling, max_gap: read_max_gap(entries, usual_max_gap) }
 }
 

@@ -94,13 +94,13 @@ fn phase_line(keyword: Str, phase: Phase) -> Text {
 fn small_phase() -> Phase { Phase { low: each(1, 2, 3), high: each(1, 2, 3), hold: 1m } }
 
 // The bands and the ceiling lie in every order, with ties, and so do the batches' three holds.
-test "a recipe is accepted exactly when some batch could pass it" {
+test "a recipe is accepted exactly when some batch could pass it, and its ceiling isn't too high" {
   recipe = Recipe {
     ..dark,
     melt: small_phase(),
     cool: small_phase(),
     warm: small_phase(),
-    ceiling: each(0, 1, 2, 3),
+    ceiling: each(0, 1, 2, 3, 4),
   }
 
   levels = ["1 1", "2 2", "3 3"]
@@ -114,7 +114,8 @@ test "a recipe is accepted exactly when some batch could pass it" {
     phase_line("warm", recipe.warm),
     "ceiling {recipe.ceiling}",
   ]
-  expect (refusal_of(lines.join("\n")) == "accepted") == can_pass
+  expect (refusal_of(lines.join("\n")) == "accepted")
+    == (can_pass and recipe.ceiling <= recipe.melt.high)
 }
 
 test "any recipe reads back as it was written, with its lines in any order" (
@@ -125,11 +126,12 @@ test "any recipe reads back as it was written, with its lines in any order" (
   gap_ms: u32?,
   seed: u64,
 ) {
+  ceiling = Temperature.units(Int(max(cool.low, warm.low)) + headroom)
   recipe = Recipe {
-    melt: melt.phase(),
+    melt: Phase { ..melt.phase(), high: max(melt.phase().high, ceiling) },
     cool: cool.phase(),
     warm: warm.phase(),
-    ceiling: Temperature.units(Int(max(cool.low, warm.low)) + headroom),
+    ceiling,
     max_gap: if gap_ms is some(ms) { Duration.from_ms(Int(ms) + 1) } else { 90s },
   }
 

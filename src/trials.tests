@@ -5,7 +5,7 @@ pub table Bands | edges: [Temperature; 6]        | ceiling: Temperature {
   dark          | [45, 50, 27, 28, 31, 32]       | 32.5
   fahrenheit    | [113, 122, 80.6, 82.4, 88, 90] | 90
   overlapping   | [28, 50, 27, 30, 28, 32]       | 29.5
-  points        | [0, 0, -2.5, -2.5, 0.25, 0.25] | 1
+  points        | [1, 1, -2.5, -2.5, 0, 0]       | 0.25
 }
 
 pub table Length | duration: Duration {
