@@ -567,6 +567,23 @@ test "a batch that runs past midnight gets its whole verdict on both days" with 
   })
 }
 
+test "damage from a power cut can't take a reading from its batch" with scenarios {
+  (name, message) = each(
+    ("\u{0}\u{0}\u{0}dark-43", "this line has a NUL byte, so rows may have been lost here"),
+    (
+      "dark-43\u{1a}",
+      "the batch name has the control character U+001A, so rows may have been lost here",
+    ),
+  )
+
+  log = header
+    + rows_from("2027-01-06 23:54", "dark-43", good_lot)
+    + "{name},2027-01-07 00:00,32.9\n"
+  with_tool(() => {
+    expect check_day("2027-01-06", recipe_text, log) == refused("log, line 8: {message}")
+  })
+}
+
 test "a day with no readings is refused by name" with scenarios {
   recipe = each(recipe_text, "recipe Dark\nbatches lot-\n{recipe_text}")
   with_tool(() => {
