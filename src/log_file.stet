@@ -56,7 +56,7 @@ fn read_batches(text: Str, book: Book?) -> List<Batch> {
     invariant above.size <= whole.size
       and csv.table_of(reader.remaining(), ',') == whole[above.size..]
     invariant every k, row in above { csv.has_same_cells([row.cells], [whole[k]]) }
-    invariant every row in above { is_blank_row(row) and is_one_line(row.cells) }
+    invariant every row in above { is_blank_row(row) and is_intact(row.cells) }
 
     if not reader.next() { fail missing_column("batch") }
     refuse_line_breaks(reader.row, reader.line)
@@ -84,7 +84,7 @@ fn read_batches(text: Str, book: Book?) -> List<Batch> {
       and csv.table_of(reader.remaining(), ',') == table[rows.size..]
     invariant every k, row in rows { csv.has_same_cells([row.cells], [table[k]]) }
     invariant every row in rows {
-      row.cells.size == header.size and is_one_line(row.cells) and is_read(row, columns)
+      row.cells.size == header.size and is_intact(row.cells) and is_read(row, columns)
     }
 
     // Each batch has exactly the readings of its own rows so far.
@@ -191,7 +191,7 @@ fn missing_column(name: Str) -> InputError {
 // Two stray quotes, such as ditto marks, make one cell of all the rows between them. That's valid
 // CSV, and nothing can tell it from a note of several lines.
 fn refuse_line_breaks(cells: [Text], line: Size) {
-  claim succeeds == is_one_line(cells)
+  claim succeeds == is_intact(cells)
 
   if cells.any(cell => cell.find_in(line_breaks) is not none) { fail open_quote(line) }
 }

@@ -2,6 +2,7 @@ import ./samples { book_of }
 
 const header = "batch,time,temperature\n"
 const one_line_only = "a quote isn't closed here, and a cell has to stay on one line"
+const has_nul = "this line has a NUL byte, so rows may have been lost here"
 
 // Lists each batch's readings as LINE:SECONDS:TEMPERATURE, with seconds since its first reading.
 fn outline(text: Str) -> Text {
@@ -176,6 +177,25 @@ test "no kind or amount of space between a name's words makes a second batch" {
   }
 }
 
+// The 65 control characters, without the spaces and the two that break a line.
+fn stray_controls() -> List<Char> {
+  chars_where(
+    c => c is '\u{0}'..='\u{8}' | '\u{e}'..='\u{1f}' | '\u{7f}'..='\u{84}' | '\u{86}'..='\u{9f}'
+  )
+}
+
+test "no control character makes a second batch, and only NUL is refused outside a name" {
+  name = "dark 2"
+  for control in stray_controls() {
+    for at in 0..=name.size {
+      expect two_names(name, "{name[..at]}{control}{name[at..]}").starts_with("line 3: ")
+    }
+
+    noted = outline("batch,time,temperature,note{control}\na,2027-01-06 09:00,31,{control}")
+    expect noted == if control == '\u{0}' { "line 1: {has_nul}" } else { "a 2:0:31" }
+  }
+}
+
 test "names that can be told apart are different batches" {
   name = each("dark 12", "dark 1-2", "dark 1 ²", "därk 1 2", "dark 2 1", "dark 1")
   expect two_names("dark 1 2", name) == "dark 1 2 2:0:1; {name} 3:0:2"
@@ -325,6 +345,24 @@ test "a bad row anywhere in a good log is refused, by its own line" (
   draft.add_cells(bad_cells)
   draft.add_lines(later)
   expect outline(draft.finished()).starts_with("line {line}: ")
+}
+
+test "a NUL anywhere in a good log is refused, by its own line" (
+  layout: Layout,
+  lines: List<Line>,
+  position: u16,
+) {
+  text = Draft.of(layout, lines).finished()
+  at = text.first_bytes(Int(position) % (text.size + 1)).size
+  expect outline("{text[..at]}\u{0}{text[at..]}") == "line {text[..at].count("\n") + 1}: {has_nul}"
+}
+
+test "of a NUL and another fault, the one on the earlier line is named" {
+  nul = each("\u{0}", "\u{0}\"a\",2027-01-06 09:00,31", "a,2027-01-06 09:00,31\u{0}")
+  fault =
+    each("a,noon,31", "a,2027-01-06 09:00", "a,2027-01-06 09:00,3\"1", "a,2027-01-06 09:00,\"31")
+  expect outline("{header}{nul}\n{fault}\n") == "line 2: {has_nul}"
+  expect outline("{header}{fault}\n{nul}\n") == outline("{header}{fault}\n")
 }
 
 // What else can be wrong with a row that's typed by hand.

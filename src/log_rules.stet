@@ -18,29 +18,29 @@ spec fn has_every_row(batches: [Batch], text: Str, book: Book?) -> Bool {
 }
 
 // The sheet has all of the text's rows in order, read from the columns that the header names. No
-// row has another line inside it.
+// row has another line or a NUL inside it.
 spec fn is_sheet_of(sheet: Sheet, text: Str) -> Bool {
   table = csv.table_of(csv.without_bom(text, true), ',')
   header = sheet.header
   start = sheet.above.size
   table.size == start + 1 + sheet.rows.size
     and (every k, row in sheet.above { csv.has_same_cells([row.cells], [table[k]]) })
-    and (every row in sheet.above { is_blank_row(row) and is_one_line(row.cells) })
+    and (every row in sheet.above { is_blank_row(row) and is_intact(row.cells) })
     and csv.has_same_cells([header.names], [table[start]])
-    and is_one_line(header.names)
+    and is_intact(header.names)
     and is_named(header.names, header.columns.batch, "batch")
     and is_named(header.names, header.columns.time, "time")
     and is_named(header.names, header.columns.temperature, "temperature")
     and (every k, row in sheet.rows { csv.has_same_cells([row.cells], [table[start + 1 + k]]) })
     and (every row in sheet.rows {
-      row.cells.size == header.names.size
-        and is_one_line(row.cells)
-        and is_read(row, header.columns)
+      row.cells.size == header.names.size and is_intact(row.cells) and is_read(row, header.columns)
     })
 }
 
-spec fn is_one_line(cells: [Text]) -> Bool {
-  every cell in cells { not cell.has('\n') and not cell.has('\r') }
+spec fn is_intact(cells: [Text]) -> Bool {
+  every cell in cells {
+    not cell.has('\n') and not cell.has('\r') and not cell.has(0)
+  }
 }
 
 // This column has the name, and no other does.
@@ -62,6 +62,7 @@ spec fn is_read(row: Row, columns: Columns) -> Bool {
 spec fn is_read_from(entry: Entry, cells: [Text], columns: Columns) -> Bool {
   max(columns.batch, max(columns.time, columns.temperature)) < cells.size
     and entry.name == unicode.trim(cells[columns.batch])
+    and (every c in entry.name.chars { unicode.category(c) != :control or c.is_space() })
     and entry.key == name_key(entry.name)
     and entry.reading.time_text == cells[columns.time].trim()
     and parse_timestamp(entry.reading.time_text) is some(timestamp)

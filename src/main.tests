@@ -904,12 +904,14 @@ test "under a book or a single recipe, each day of a season gets the whole repor
 // has anything in it is a whole reading. One damaged byte can't move a column or add a time's
 // seconds.
 fn plain_rows(log: Str) -> List<Row>? {
+  if log.has(0) { return none }
   var rows = List<Row>()
   for index, line in log.lines() {
     if line.replace(",", "").is_blank() { continue }
     cells: List<Text> = line.split(',').map(cell => "{cell.trim()}")
     if cells.map(cell => cell.lower_ascii()) == ["batch", "time", "temperature"] { continue }
     [name, time_text, degrees] = cells else return none
+    if name.bytes.any(byte => (byte < 32 or byte == 127) and not (9 <= byte <= 12)) { return none }
     at = try time.parse("{time_text}:00Z")
     temperature = try Temperature.read(degrees)
     rows.push(Row { name, reading: Reading { line: index + 1, at, time_text, temperature } })
@@ -950,7 +952,7 @@ test "damage to either file is refused, or judged with no line of the log lost" 
 
 test "no slip of one key anywhere in a log loses a line" with scenarios {
   set_time_limit(120s)
-  key = each("", ",", "\n", "\r", "\"", " ", "#", "-", ".", "0", "9", "e", "A")
+  key = each("", ",", "\n", "\r", "\"", " ", "#", "-", ".", "0", "9", "e", "A", "\u{0}", "\u{1a}")
   with_tool(
     () => for at in 0..good_log.size {
       expect_no_line_lost(recipe_text, "{good_log[..at]}{key}{good_log[at + 1..]}")
