@@ -31,6 +31,7 @@ with the same verdict, and its findings may cite the other day's lines.
 13. A batch with no reading on the day that I ask for is never shown or counted.
 14. Without `--day`, every batch is shown and counted, and no total names a day.
 15. Every beginning that I list before a comment counts in full, or my book is refused.
+16. No reading leaves its batch because of a control character that isn't a space.
 
 ## Other rules
 
@@ -77,8 +78,10 @@ with the same verdict, and its findings may cite the other day's lines.
   blames the order, since every batch cools through the warm band.
 - Each run of readings above the ceiling is cited once, by its highest reading. A long gap is cited
   by the reading that ends it. Where readings or stretches tie, the report cites the earliest.
-- Control characters in a batch's name, a recipe's name or a beginning are shown as �, so none of
-  them can forge a line of the report.
+- A NUL in a log, or a control character in a batch's name, is refused by its line, unless an
+  earlier line has a fault too. Any control character but NUL may stand in a column that's ignored.
+- Control characters in a recipe's name or a beginning are shown as �, so none of them can forge a
+  line of the report. So are those that count as spaces inside a batch's name.
 - Recipes' names, beginnings and the log's recipe cells ignore the same differences that batch names
   do. So the beginning `cafe` doesn't match `café`, and a space at the end of a beginning doesn't
   count. A recipe cell with nothing to see is blank.

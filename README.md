@@ -46,6 +46,10 @@ interleaved, but each one's readings have to be in time order. A time may have s
 UTC offset too, as in `2027-01-06T09:00:30+01:00`. A line that can't be understood stops the check,
 with its line number, and no batch is judged.
 
+A power cut can leave stray bytes where rows were lost. So a log is refused for a NUL anywhere, or
+for any other control character in a batch's name. Tab, vertical tab, form feed and U+0085 count as
+spaces.
+
 Two faults in a log can let a bad batch pass:
 
 - **A log that was cut off in its last number can't be detected.** The last line needn't end with a
@@ -164,7 +168,8 @@ Of any log that's accepted:
   Which names count as the same batch is only tested.
 - It has just one batch, time and temperature column, and each row below the header has as many
   cells as the header.
-- No cell holds an LF or a CR, even in the header or a blank row.
+- No cell holds an LF, a CR or a NUL, even in the header or a blank row.
+- No row's batch name holds a control character that isn't a space.
 - A batch's readings are in time order.
 
 With a book:
@@ -221,7 +226,7 @@ hold.
 | Where the proofs stop | What tests it |
 |-|-|
 | Each reading's line number, what a time's text means, which names are the same, the order of the batches, and that a good log is accepted | Generated logs are read back and compared, reading by reading |
-| That a bad line is refused by its number | Bad rows are put anywhere in generated logs. A log with one damaged byte has to be refused, or judged with every line counted |
+| That a bad line is refused by its number | Bad rows and NULs are put anywhere in generated logs, and each control character anywhere in a name. A log with one damaged byte has to be refused, or judged with every line counted |
 | That each row is one line of the file, since the proof takes the rows as the CSV library finds them, and that an open quote is refused by its own line | Two quotes are put at every pair of places in a log, and in generated rows that have other slips too. A line break is put in any cell of any kind of row |
 | That a recipe's numbers are the ones in its file, that a comment hides no line, and that a good recipe is accepted | Generated recipes are read back. Each line is ended with every kind of line break |
 | That each recipe in a book has the settings and beginnings of its own lines, or else the shared max-gap, and that a bad book is refused by the right line | Generated books are read back, and each fault is put in a sample book |

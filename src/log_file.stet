@@ -15,7 +15,7 @@ import ./recipes { Temperature }
 
 part log_rules
 
-const line_breaks = ascii_set("\n\r")
+const signs_of_damage = ascii_set("\n\r\u{0}")
 
 data Columns { batch: Size, time: Size, temperature: Size, recipe: Size? }
 
@@ -59,7 +59,7 @@ fn read_batches(text: Str, book: Book?) -> List<Batch> {
     invariant every row in above { is_blank_row(row) and is_intact(row.cells) }
 
     if not reader.next() { fail missing_column("batch") }
-    refuse_line_breaks(reader.row, reader.line)
+    refuse_damage(reader.row, reader.line)
     if not reader.row.all(cell => cell.is_blank()) { break }
     spec above = above + [Row { cells: reader.row, entry: none }]
   }
@@ -116,7 +116,7 @@ fn read_batches(text: Str, book: Book?) -> List<Batch> {
 
     invariant if book is some(known) { are_spellings_of(spellings, known) }
 
-    refuse_line_breaks(reader.row, reader.line)
+    refuse_damage(reader.row, reader.line)
     if reader.row.size != header.size {
       fail csv.ParseError { line: reader.line, kind: :wrong_cell_count }
     }
@@ -189,16 +189,21 @@ fn missing_column(name: Str) -> InputError {
 }
 
 // Two stray quotes, such as ditto marks, make one cell of all the rows between them. That's valid
-// CSV, and nothing can tell it from a note of several lines.
-fn refuse_line_breaks(cells: [Text], line: Size) {
+// CSV, and nothing can tell it from a note of several lines. NULs are what a power cut leaves in
+// place of the rows that it lost.
+fn refuse_damage(cells: [Text], line: Size) {
   claim succeeds == is_intact(cells)
 
-  if cells.any(cell => cell.find_in(line_breaks) is not none) { fail open_quote(line) }
+  if cells.any(cell => cell.find_in(signs_of_damage) is not none) {
+    is_split = cells.any(cell => cell.has('\n') or cell.has('\r'))
+    fail if is_split { open_quote(line) } else { nul_byte(line) }
+  }
 }
 
 // The CSV library reads on past an open quote, so what it finds wrong may be many lines below it.
 fn explain_csv_error(text: Str, error: csv.ParseError) -> InputError {
   for index, line in text.lines().first_items(error.line) {
+    if line.has(0) { return nul_byte(index + 1) }
     if leaves_quote_open(line.cut('\r').0) { return open_quote(index + 1) }
   }
 
@@ -215,12 +220,34 @@ fn open_quote(line: Size) -> InputError {
   InputError { line, message: "a quote isn't closed here, and a cell has to stay on one line" }
 }
 
+fn nul_byte(line: Size) -> InputError {
+  InputError { line, message: "this line has a NUL byte, so rows may have been lost here" }
+}
+
+// Such a name would look like its batch's, but make another.
+fn refuse_control_chars(name: Str, line: Size) {
+  claim succeeds == has_no_stray_control(name)
+
+  for c in name.chars {
+    invariant has_no_stray_control(_rest) == has_no_stray_control(name)
+
+    if unicode.category(c) == :control and not c.is_space() {
+      code = Int(c).hex(4).upper_ascii()
+      fail InputError {
+        line,
+        message: "the batch name has the control character U+{code}, so rows may have been lost here",
+      }
+    }
+  }
+}
+
 fn read_entry(cells: [Text], columns: Columns, line: Size) -> Entry {
   claim if succeeds {
     result.reading.line == line and is_read_from(result, cells, columns)
   }
 
   name = unicode.trim(cells[columns.batch])
+  refuse_control_chars(name, line)
   key = name_key(name)
   if key.is_empty() {
     fail InputError { line, message: "this reading has no batch name" }

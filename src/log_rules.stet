@@ -43,6 +43,10 @@ spec fn is_intact(cells: [Text]) -> Bool {
   }
 }
 
+spec fn has_no_stray_control(name: Str) -> Bool {
+  every c in name.chars { unicode.category(c) != :control or c.is_space() }
+}
+
 // This column has the name, and no other does.
 spec fn is_named(names: [Text], column: Size, name: Str) -> Bool {
   column < names.size
@@ -62,7 +66,7 @@ spec fn is_read(row: Row, columns: Columns) -> Bool {
 spec fn is_read_from(entry: Entry, cells: [Text], columns: Columns) -> Bool {
   max(columns.batch, max(columns.time, columns.temperature)) < cells.size
     and entry.name == unicode.trim(cells[columns.batch])
-    and (every c in entry.name.chars { unicode.category(c) != :control or c.is_space() })
+    and has_no_stray_control(entry.name)
     and entry.key == name_key(entry.name)
     and entry.reading.time_text == cells[columns.time].trim()
     and parse_timestamp(entry.reading.time_text) is some(timestamp)
