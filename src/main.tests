@@ -584,6 +584,38 @@ test "damage from a power cut can't take a reading from its batch" with scenario
   })
 }
 
+test "a name in Turkish capitals gets its own recipe, and keeps its readings" with scenarios {
+  log = header
+    + rows_of("DARK-FINDIKLI-42", hot_dark_milk)
+    + rows_of("dark-bitter-43", good_dark)
+    + "DARK-BİTTER-43,2027-01-06 09:06,32.9\n"
+    + rows_of("dark-Fındık-44", good_dark)
+    + "DARK-FINDIK-44,2027-01-06 09:06,32.9\n"
+  with_tool(() => {
+    result = check_files(dark_milk_book("dark-fındıklı-"), log)
+    expect result.exit_code == 1
+    expect outline(result) == [
+      "FAIL  DARK-FINDIKLI-42",
+      "  recipe   Dark milk (batch name begins with dark-fındıklı-)",
+      "FAIL  dark-bitter-43",
+      "  recipe   Dark (batch name begins with dark-)",
+      "FAIL  dark-Fındık-44",
+      "  recipe   Dark (batch name begins with dark-)",
+      "2 batches of Dark: 0 passed, 2 failed",
+      "1 batch of Dark milk: 0 passed, 1 failed",
+      "3 batches: 0 passed, 3 failed",
+    ]
+  })
+}
+
+test "a row may name its recipe in Turkish capitals" with scenarios {
+  log = recipe_header + rows_of("dark-1", good_dark_milk, ["FINDIKLI BİTTER"; 6])
+  with_tool(() => {
+    expect outline(check_files(dark_milk_book("nut-", "Fındıklı bitter"), log)).first_items(2)
+      == ["PASS  dark-1", "  recipe   Fındıklı bitter (named on line 2)"]
+  })
+}
+
 test "a day with no readings is refused by name" with scenarios {
   recipe = each(recipe_text, "recipe Dark\nbatches lot-\n{recipe_text}")
   with_tool(() => {
