@@ -34,6 +34,17 @@ test "a beginning ignores what batch names do, and nothing else" {
   expect chosen(book, "οδοσα") == "Greek by ΟΔΟΣ"
 }
 
+test "i, I, ı and İ are one letter in beginnings and in recipes' names" {
+  listed = "k{each("i", "I", "ı", "İ")}r"
+  written = "k{each("i", "I", "ı", "İ")}r"
+  book = book_of([("Short", ["k"]), (listed, [listed])])
+  expect chosen(book, "{written}-1") == "{listed} by {listed}"
+  expect chosen(book, "kîr-1") == "Short by k"
+  expect book.position_of(written) == 1
+  expect book_of([(listed, []), (written, [])]) fails InputError { line: some(1), .. }
+  expect book_of([("A", [listed]), ("B", [written])]) fails InputError { line: some(2), .. }
+}
+
 test "the longest beginning is the one that matches most, however it's padded" {
   book = book_of([("Short", ["a \u{200b}\u{200b}    b"]), ("Long", ["a b c"])])
   expect chosen(book, "a b c 1") == "Long by a b c"

@@ -739,7 +739,7 @@ test "under any recipe, two interleaved batches get the whole report of a slow m
 table Stem | text: Str {
   dark     | "dark-"
   longer   | "Dark-Milk-"
-  longest  | "dark-milk-2"
+  longest  | "dark-mılk-2"
   letter   | "D"
   seventy  | "70% P"
   unlisted | "ruby"
@@ -793,7 +793,7 @@ data BookRow { name: Text, reading: Reading, cell: Text }
 fn book_rows(lots: [Lot], book: [Listed], may_disagree: Bool) -> List<BookRow> {
   var rows = List<BookRow>()
   for number, lot in lots {
-    name = "{lot.stem.text.upper_ascii()}{number}"
+    name = "{lot.stem.text.replace("i", "İ").replace("ı", "I").upper_ascii()}{number}"
     var clock = Moment.from_seconds(lot.start.seconds), own = List<BookRow>()
     for (wait, temperature) in edited_batch(book[Int(lot.page) % book.size].recipe, lot.edits) {
       clock += wait
@@ -816,6 +816,8 @@ fn book_rows(lots: [Lot], book: [Listed], may_disagree: Bool) -> List<BookRow> {
   rows
 }
 
+fn model_letters(name: Str) -> Text { name.replace("ı", "i").replace("İ", "i").lower_ascii() }
+
 // The recipe that a batch's rows get and why, from the ticket's words and not the program's code.
 fn model_choice(rows: [BookRow], book: [Listed]) -> (Listed, Text)? {
   if rows.first_where(row => row.cell != "") is some(row) {
@@ -823,10 +825,10 @@ fn model_choice(rows: [BookRow], book: [Listed]) -> (Listed, Text)? {
     return (listed, "named on line {row.reading.line}")
   }
 
-  name = rows[0].name.lower_ascii()
+  name = model_letters(rows[0].name)
   matches = book
     .flat_map(page => page.beginnings.map(beginning => (page, beginning)))
-    .filter(((_, beginning)) => name.starts_with(beginning.lower_ascii()))
+    .filter(((_, beginning)) => name.starts_with(model_letters(beginning)))
   (listed, longest) = try matches.max_by(((_, beginning)) => beginning.size)
   (listed, "batch name begins with {longest}")
 }
