@@ -31,7 +31,7 @@ with the same verdict, and its findings may cite the other day's lines.
 13. A batch with no reading on the day that I ask for is never shown or counted.
 14. Without `--day`, every batch is shown and counted, and no total names a day.
 15. Every beginning that I list before a comment counts in full, or my book is refused.
-16. No reading leaves its batch because of a control character that isn't a space.
+16. No reading leaves its batch because of capitals, or a control character that isn't a space.
 
 ## Other rules
 
@@ -51,6 +51,8 @@ with the same verdict, and its findings may cite the other day's lines.
   or number of spaces between their words, or in characters that can't be seen, such as a byte-order
   mark. A name with nothing to see is refused. The report lists batches in the order that they first
   appear, as they were first spelled.
+- An accent on any of `i`, `I`, `ı` and `İ` makes the same letter, so `ı` with an acute is `í`, and
+  doesn't match a beginning that ends in a plain `ı`. A dot typed straight after one is ignored.
 - Times are kept to the microsecond, and any finer digits are dropped.
 - A temperature with more than six decimals is refused, and not rounded.
 - An empty line in a log is skipped, and so is a row whose cells are all blank. The header is the
@@ -86,7 +88,7 @@ with the same verdict, and its findings may cite the other day's lines.
   do. So the beginning `cafe` doesn't match `café`, and a space at the end of a beginning doesn't
   count. A recipe cell with nothing to see is blank.
 - The heading of the recipe column ignores those differences too. Otherwise one that only looked
-  right would be skipped, and its batches judged by their names.
+  right, or `RECİPE`, would be skipped, and its batches judged by their names.
 - A book is refused for a recipe's name that's empty or already taken, and for a beginning that's
   empty or already listed, even by the same recipe. A comma at the end of a `batches` line leaves an
   empty beginning.

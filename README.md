@@ -46,6 +46,10 @@ interleaved, but each one's readings have to be in time order. A time may have s
 UTC offset too, as in `2027-01-06T09:00:30+01:00`. A line that can't be understood stops the check,
 with its line number, and no batch is judged.
 
+Case is ignored in batch names, recipes' names and beginnings. So that Turkish capitals match too,
+`i`, `I`, `ı` and `İ` count as one letter. `FINDIK` is then `fındık`, but `kır` and `kir` are one
+name as well. Other accents still count.
+
 A power cut can leave stray bytes where rows were lost. So a log is refused for a NUL anywhere, or
 for any other control character in a batch's name. Tab, vertical tab, form feed and U+0085 count as
 spaces.
@@ -226,6 +230,7 @@ hold.
 | Where the proofs stop | What tests it |
 |-|-|
 | Each reading's line number, what a time's text means, which names are the same, the order of the batches, and that a good log is accepted | Generated logs are read back and compared, reading by reading |
+| That capitals never make another name, and that other accents do | Each character is tried in every case, by the usual rules and Turkish ones, and each `i` under pairs of accents |
 | That a bad line is refused by its number | Bad rows and NULs are put anywhere in generated logs, and each control character anywhere in a name. A log with one damaged byte has to be refused, or judged with every line counted |
 | That each row is one line of the file, since the proof takes the rows as the CSV library finds them, and that an open quote is refused by its own line | Two quotes are put at every pair of places in a log, and in generated rows that have other slips too. A line break is put in any cell of any kind of row |
 | That a recipe's numbers are the ones in its file, that a comment hides no line, and that a good recipe is accepted | Generated recipes are read back. Each line is ended with every kind of line break |

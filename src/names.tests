@@ -11,6 +11,11 @@ test "no character makes another name in another case, by the usual rules or Tur
   }
 }
 
+test "a name in ASCII has the same key with or without a space beside it" {
+  name = "A{Char(each(u8(0)..128))}z"
+  expect name_key(name) == name_key(" {name}")
+}
+
 // The last two are what İ becomes in small letters, and when it's typed as two characters.
 const ways_to_write_i: [Str] = ["i", "I", "ı", "İ", "i\u{307}", "I\u{307}"]
 
