@@ -79,8 +79,22 @@ test "a file that can't be used is named" with scenarios {
     expect run_command("missing log") == refused("missing: no such file or folder")
     expect run_command("recipe missing") == refused("missing: no such file or folder")
     expect run_command("empty log") == refused("empty: the recipe has no melt line")
-    expect run_command("recipe latin1") == refused("latin1: this isn't UTF-8 text")
+    expect run_command("recipe latin1") == refused("latin1, line 1: this isn't UTF-8 text")
     expect run_command("recipe").exit_code == 2
+  })
+}
+
+test "a degree sign in Windows-1252 is refused by its line" with scenarios {
+  log = concat([
+    header,
+    "a,2027-01-06 09:00,46\n".repeat(9),
+    "a,2027-01-06 09:01,46",
+    [u8(0xb0)],
+    "\n",
+  ])
+  with_tool(() => {
+    write_file("log", log)
+    expect run_command("recipe log") == refused("log, line 11: this isn't UTF-8 text")
   })
 }
 
