@@ -98,6 +98,40 @@ test "a degree sign in Windows-1252 is refused by its line" with scenarios {
   })
 }
 
+table BadBytes | bytes: [u8] {
+  degree_sign  | [0xb0]
+  cut_short    | [0xe2, 0x82]
+  too_long     | [0xc0, 0x8a]
+  surrogate    | [0xed, 0xa0, 0x80]
+  utf16_mark   | [0xff, 0xfe]
+}
+
+table GoodText | text: Str  | line_count: Int {
+  row          | "a,31"     | 0
+  accented     | "31 °C €"  | 0
+  replacement  | "\u{fffd}" | 0
+  separator    | "\u{2028}" | 0
+  cr           | "\r"       | 0
+  lf           | "\n"       | 1
+  crlf         | "\r\n"     | 1
+}
+
+test "in any file, the first line with a byte that isn't UTF-8 is named" (
+  earlier: List<GoodText>,
+  bad: BadBytes,
+  later: List<(GoodText, BadBytes)>,
+) with scenarios {
+  var bytes = concat([earlier.map(good => good.text).join(""), bad.bytes])
+  for (good, more) in later { bytes.extend(concat([good.text, more.bytes])) }
+  message = "line {1 + earlier.sum(good => good.line_count)}: this isn't UTF-8 text"
+  with_tool(() => {
+    write_file("bad", bytes)
+    expect run_command("recipe bad") == refused("bad, {message}")
+    expect run_command("bad log") == refused("bad, {message}")
+    expect run_command("recipe -", input: bytes) == refused("standard input, {message}")
+  })
+}
+
 const dark_recipe = """
   melt 45 to 50 for 3m
   cool 27 to 28 for 3m
