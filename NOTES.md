@@ -80,6 +80,8 @@ with the same verdict, and its findings may cite the other day's lines.
   blames the order, since every batch cools through the warm band.
 - Each run of readings above the ceiling is cited once, by its highest reading. A long gap is cited
   by the reading that ends it. Where readings or stretches tie, the report cites the earliest.
+- Either file is refused by the first line that has a byte that isn't UTF-8. That's named ahead of
+  any other fault in the file, even one on an earlier line.
 - A NUL in a log, or a control character in a batch's name, is refused by its line, unless an
   earlier line has a fault too. Any control character but NUL may stand in a column that's ignored.
 - Control characters in a recipe's name or a beginning are shown as �, so none of them can forge a

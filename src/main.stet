@@ -49,8 +49,7 @@ data Tally { batch_count: Size = 0, failed_count: Size = 0 }
 // Reads a file, or standard input if there's no path, and names it in any failure.
 fn load<T: Owned>(name: Str, path: Path?, parse: fn(Str) -> T fails InputError) -> T {
   bytes = io.reader_or_stdin(path).read_all() catch e { fail Unusable { message: e.unquoted() } }
-  text = bytes.utf8() else fail Unusable { message: "{name}: this isn't UTF-8 text" }
-  parse(text) catch e {
+  parse(input.read_text(bytes)) catch e {
     place: Text = if e.line is some(line) { "{name}, line {line}" } else { name }
     fail Unusable { message: "{place}: {e.message}" }
   }
