@@ -2,11 +2,9 @@
 
 ## Open questions
 
-**Is it right that `--day` judges a batch that runs past midnight whole?** The ticket says to check
-"only one day's readings", but doesn't mention such a batch. Cutting it at midnight would pass one
-that overheated at 00:01, and fail a good one whose holds fall on two days, against rules 3 to 5. So
-the day only chooses the batches. One that has readings on two days is shown and counted on both,
-with the same verdict, and its findings may cite the other day's lines.
+**Should a column headed `RECİPE` or `recıpe` be the recipe column?** It is. The rule that the four
+i's are one letter was only asked for in names and beginnings, but this heading ignores all that
+they do. If it were skipped, a batch could pass under a recipe that its rows don't name.
 
 ## Rules that must always hold
 
@@ -32,6 +30,8 @@ with the same verdict, and its findings may cite the other day's lines.
 14. Without `--day`, every batch is shown and counted, and no total names a day.
 15. Every beginning that I list before a comment counts in full, or my book is refused.
 16. No reading leaves its batch because of capitals, or a control character that isn't a space.
+17. `--day` judges a batch that runs past midnight whole, and counts it on both days, with the same
+    verdict.
 
 ## Other rules
 

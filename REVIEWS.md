@@ -135,3 +135,9 @@ Each of these looks deliberate, or is a known gap. I ran each, and each could hu
    milk, `DarkMilk 42` passes as Dark, though it fails as Dark milk.
 6. **Should a header that's repeated lower down be skipped?** A logger may write it again when it
    restarts. That refuses every day of the season, until the line is removed by hand.
+
+## Since those reviews
+
+All three bugs are fixed, and the owner has answered the questions. A `#` in a `batches` line and a
+ceiling above the melt band have new rules, which README.md gives. An overnight batch is judged
+whole. For the other questions, the program stays as it is.
