@@ -83,7 +83,8 @@ they do. If it were skipped, a batch could pass under a recipe that its rows don
 - Either file is refused by the first line that has a byte that isn't UTF-8. That's named ahead of
   any other fault in the file, even one on an earlier line.
 - A NUL in a log, or a control character in a batch's name, is refused by its line, unless an
-  earlier line has a fault too. Any control character but NUL may stand in a column that's ignored.
+  earlier line has a fault too. A column that's ignored may hold any control character but NUL, LF
+  and CR.
 - Control characters in a recipe's name or a beginning are shown as �, so none of them can forge a
   line of the report. So are those that count as spaces inside a batch's name.
 - Recipes' names, beginnings and the log's recipe cells ignore the same differences that batch names

@@ -230,7 +230,7 @@ hold.
 | Where the proofs stop | What tests it |
 |-|-|
 | Each reading's line number, what a time's text means, which names are the same, the order of the batches, and that a good log is accepted | Generated logs are read back and compared, reading by reading |
-| That capitals never make another name, and that other accents do | Each character is tried in every case, by the usual rules and Turkish ones, and each `i` under pairs of accents |
+| That capitals never make another name, and that other accents do | Each character that has a case is tried in the other, by the usual rules and Turkish ones, and each `i` under pairs of accents |
 | That a bad line is refused by its number | Bad rows and NULs are put anywhere in generated logs, and each control character anywhere in a name. A log with one damaged byte has to be refused, or judged with every line counted |
 | That the first line with a byte that isn't UTF-8 is named | Each kind of bad byte is put in generated text, which is read as a log and as a recipe file |
 | That each row is one line of the file, since the proof takes the rows as the CSV library finds them, and that an open quote is refused by its own line | Two quotes are put at every pair of places in a log, and in generated rows that have other slips too. A line break is put in any cell of any kind of row |
