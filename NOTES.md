@@ -1,11 +1,5 @@
 # Notes
 
-## Open questions
-
-**Should a column headed `RECİPE` or `recıpe` be the recipe column?** It is. The rule that the four
-i's are one letter was only asked for in names and beginnings, but this heading ignores all that
-they do. If it were skipped, a batch could pass under a recipe that its rows don't name.
-
 ## Rules that must always hold
 
 1. A hold counts only if it's one unbroken stretch inside the band. Two short stretches never add
@@ -17,21 +11,19 @@ they do. If it were skipped, a batch could pass under a recipe that its rows don
    under the ceiling.
 5. A batch that did everything my recipe asks is never failed.
 6. The report points to the readings responsible, by their lines in my log.
-7. A line that can't be understood is never skipped or guessed at, since it may be the one that
-   fails the batch.
-8. In a log that's accepted, every line below the header is blank or is exactly one reading. No line
-   is hidden inside another.
-9. No setting on a line of its own in my recipe is silently ignored.
-10. Each batch gets exactly the verdict and findings that its own recipe would give it alone. No
+7. Every line below my log's header is blank or is exactly one reading, or else the log is refused.
+   No line is skipped, guessed at or hidden inside another, since it may be the one that fails the
+   batch.
+8. No reading leaves its batch because of capitals, or a control character that isn't a space.
+9. No setting on a line of its own is silently ignored, and every beginning that I list before a
+   comment counts in full, or else my recipe file is refused.
+10. A batch's recipe is never guessed, and never depends on the order of the book. If the log and the
+    book don't settle it, nothing is judged.
+11. Each batch gets exactly the verdict and findings that its own recipe would give it alone. No
     other recipe's settings touch it.
-11. A batch's recipe is never guessed. If the log and the book don't settle it, nothing is judged.
-12. Reordering the book's recipes never changes which one a batch gets.
-13. A batch with no reading on the day that I ask for is never shown or counted.
-14. Without `--day`, every batch is shown and counted, and no total names a day.
-15. Every beginning that I list before a comment counts in full, or my book is refused.
-16. No reading leaves its batch because of capitals, or a control character that isn't a space.
-17. `--day` judges a batch that runs past midnight whole, and counts it on both days, with the same
-    verdict.
+12. Every batch is shown and counted, unless I ask for a day on which it has no reading, and then it
+    never is. It's always judged whole, so one that runs past midnight counts on both days, with the
+    same verdict.
 
 ## Other rules
 
@@ -90,8 +82,8 @@ they do. If it were skipped, a batch could pass under a recipe that its rows don
 - Recipes' names, beginnings and the log's recipe cells ignore the same differences that batch names
   do. So the beginning `cafe` doesn't match `café`, and a space at the end of a beginning doesn't
   count. A recipe cell with nothing to see is blank.
-- The heading of the recipe column ignores those differences too. Otherwise one that only looked
-  right, or `RECİPE`, would be skipped, and its batches judged by their names.
+- The heading of the recipe column ignores those differences too, so a column headed `RECİPE` or
+  `recıpe` is the recipe column.
 - A book is refused for a recipe's name that's empty or already taken, and for a beginning that's
   empty or already listed, even by the same recipe. A comma at the end of a `batches` line leaves an
   empty beginning.
