@@ -528,7 +528,7 @@ test "a batch can't be given two recipes" {
 }
 
 test "a heading that looks like recipe is the recipe column, and there can't be two" {
-  heading = each("recipe", " Recipe ", "recipe\u{a0}", "\u{feff}RECIPE", "RECİPE")
+  heading = each("recipe", " Recipe ", "recipe\u{a0}", "\u{feff}RECIPE", "RECİPE", "recıpe")
   expect namings("{heading},recipe 2", [("a", "Dark,Drak")]) == "a 2:Dark"
   expect namings("{heading},note,recipe", [("a", ",,")]) == "line 1: two columns have the same name"
 }

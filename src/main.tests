@@ -715,6 +715,196 @@ test "a fault on another day refuses the log, as it does without a day" with sce
   })
 }
 
+test "a missed hold is explained by a reading outside the band, a gap and the log's end"
+    with scenarios {
+  log = """
+    batch,time,temperature
+    a,2027-01-06 09:00,46
+    a,2027-01-06 09:01,47
+    a,2027-01-06 09:02,27.5
+    a,2027-01-06 09:03,27.4
+    a,2027-01-06 09:04,28.1
+    a,2027-01-06 09:05,27
+    a,2027-01-06 09:06,28
+    a,2027-01-06 09:08,27.2
+    """
+
+  report = """
+    FAIL  a
+      melt     ok      held at 45 to 50 for 1m
+          line 2  2027-01-06 09:00  46  hold begins
+          line 3  2027-01-06 09:01  47  hold is complete
+      cool     FAILED  never held at 27 to 28 for 2m without a break
+          line 4  2027-01-06 09:02  27.5  stretch 1 of 3 begins
+          line 5  2027-01-06 09:03  27.4  stretch 1 of 3 lasts 1m, which is 1m short
+          line 6  2027-01-06 09:04  28.1  above the band
+          line 7  2027-01-06 09:05  27    stretch 2 of 3 begins
+          line 8  2027-01-06 09:06  28    stretch 2 of 3 lasts 1m, which is 1m short
+          line 9  2027-01-06 09:08  27.2  gap of 2m since line 8 (max-gap is 1m30s)
+          line 9  2027-01-06 09:08  27.2  stretch 3 of 3 lasts 0s, which is 2m short, and the readings end
+      warm     -       counts only after a complete cool hold
+      ceiling  -       counts only after a complete cool hold
+
+    1 batch: 0 passed, 1 failed
+    """
+
+  with_tool(() => {
+    expect check_files(recipe_text.replace("28 for 1m", "28 for 2m"), log)
+      == CommandResult { exit_code: 1, stdout: "{report}\n" }
+  })
+}
+
+test "a day's batch may name the recipe #2 under the heading RECİPE, and fail the ceiling twice"
+    with scenarios {
+  book = """
+    recipe#2  # was Dark
+    batches lot #2
+    melt 45 to 50 for 1m
+    cool 27 to 28 for 1m
+    warm 31 to 32 for 1m
+    ceiling 32.5#2
+    recipe Milk
+    batches lot
+    melt 40 to 45 for 1m
+    cool 26 to 27 for 1m
+    warm 29 to 30 for 1m
+    ceiling 30.5
+    """
+
+  log = """
+    batch,time,temperature,RECİPE
+    lot 1,2027-01-05 09:00,42,
+    lot 9,2027-01-06 09:00,46,
+    lot 9,2027-01-06 09:01,47,
+    lot 9,2027-01-06 09:02,27.5,#2
+    lot 9,2027-01-06 09:03,27.4,
+    lot 9,2027-01-06 09:04,33,
+    lot 9,2027-01-06 09:05,34,
+    lot 9,2027-01-06 09:06,34,
+    lot 9,2027-01-06 09:07,31.2,
+    lot 9,2027-01-06 09:08,31.6,
+    lot 9,2027-01-06 09:10,31,
+    """
+
+  report = """
+    FAIL  lot 9
+      recipe   #2 (named on line 5)
+      melt     ok      held at 45 to 50 for 1m
+          line 3  2027-01-06 09:00  46  hold begins
+          line 4  2027-01-06 09:01  47  hold is complete
+      cool     ok      held at 27 to 28 for 1m
+          line 5  2027-01-06 09:02  27.5  hold begins
+          line 6  2027-01-06 09:03  27.4  hold is complete
+      warm     ok      held at 31 to 32 for 1m
+          line 10  2027-01-06 09:07  31.2  hold begins
+          line 11  2027-01-06 09:08  31.6  hold is complete
+      ceiling  FAILED  above 32.5 after the cool hold, which melts the seed crystals
+          line 8  2027-01-06 09:05  34  highest of 3 too hot, from line 7 to line 9
+      ceiling  FAILED  could have gone above 32.5 during a long gap
+          line 12  2027-01-06 09:10  31  gap of 2m since line 11 (max-gap is 1m30s)
+
+    1 batch of #2: 0 passed, 1 failed
+    1 batch on 2027-01-06: 0 passed, 1 failed
+    """
+
+  with_tool(() => {
+    expect check_day("2027-01-06", book, log)
+      == CommandResult { exit_code: 1, stdout: "{report}\n" }
+  })
+}
+
+test "a spreadsheet's export in Fahrenheit passes, though the clocks go back during it"
+    with scenarios {
+  recipe = """
+    Ceiling 90.5
+    warm 88 to 90 for 30s
+    cool 80.6 to 82.4 for 1m
+    melt 113 to 122 for 1m
+    """
+
+  rows = """
+    ,,,,
+    Unit, Temperature ,TIME,unit,Batch
+    F,113,2027-10-31T02:57:00+02:00,,Lot 4
+    F,122,2027-10-31T02:58:00+02:00,,LOT  4
+    ,,,,
+    F,82.4,2027-10-31T02:59:30+02:00,,lot 4
+    F,80.6,2027-10-31T02:00:30+01:00,,lot 4
+    F,88,2027-10-31T02:02:00+01:00,,lot 4
+    F,90.0,2027-10-31T02:02:30+01:00,,lot 4
+    F,90.5,2027-10-31T02:03:00+01:00,,lot 4
+    """
+
+  report = """
+    PASS  Lot 4
+      melt     ok      held at 113 to 122 for 1m
+          line 3  2027-10-31T02:57:00+02:00  113  hold begins
+          line 4  2027-10-31T02:58:00+02:00  122  hold is complete
+      cool     ok      held at 80.6 to 82.4 for 1m
+          line 6  2027-10-31T02:59:30+02:00  82.4  hold begins
+          line 7  2027-10-31T02:00:30+01:00  80.6  hold is complete
+      warm     ok      held at 88 to 90 for 30s
+          line 8  2027-10-31T02:02:00+01:00  88  hold begins
+          line 9  2027-10-31T02:02:30+01:00  90  hold is complete
+      ceiling  ok      never above 90.5 after the cool hold
+          line 10  2027-10-31T02:03:00+01:00  90.5  highest reading
+
+    1 batch: 1 passed, 0 failed
+    """
+
+  with_tool(() => {
+    write_file("recipe", recipe)
+    expect run_command("recipe -", input: "\u{feff}{rows.replace("\n", "\r\n")}")
+      == CommandResult { exit_code: 0, stdout: "{report}\n" }
+  })
+}
+
+test "two recipe columns are refused by the header's line, though they agree" with scenarios {
+  log = "\nbatch,recipe,time,temperature,Recipe\u{a0}\ndark-1,Dark,2027-01-06 09:00,46,Dark\n"
+  with_tool(() => {
+    expect check_files("recipe Dark\nbatches dark-\n{recipe_text}", log)
+      == refused("log, line 2: two columns have the same name")
+  })
+}
+
+test "a reading that's out of order is named ahead of a NUL below it" with scenarios {
+  rows = "a,2027-01-06 09:01,46\nb,2027-01-06 08:00,46\nA,2027-01-06 09:00,47\n"
+  with_tool(() => {
+    expect check_files(recipe_text, "{header}{rows}\u{0}a,2027-01-06 09:02,27\n")
+      == refused("log, line 4: this reading is earlier than the batch's previous one, on line 2")
+  })
+}
+
+test "a NUL is named ahead of a quote on its line, unless a later line closes that quote"
+    with scenarios {
+  (closing, message) = each(
+    ("", "this line has a NUL byte, so rows may have been lost here"),
+    ("\"", "a quote isn't closed here, and a cell has to stay on one line"),
+  )
+
+  rows = "a,2027-01-06 09:00,46\n\u{0}a,2027-01-06 09:01,\"47\na,2027-01-06 09:02,27{closing}\n"
+  with_tool(() => {
+    expect check_files(recipe_text, header + rows) == refused("log, line 3: {message}")
+  })
+}
+
+test "a recipe line in a comment makes no book, so a missing setting has no line" with scenarios {
+  recipe = "# recipe Dark\n{recipe_text.replace("ceiling", "#ceiling")}"
+  with_tool(() => {
+    expect check_files(recipe, header + rows_of("a", good_dark))
+      == refused("recipe: the recipe has no ceiling line")
+  })
+}
+
+test "a setting above the first recipe is refused, though a good max-gap comes before it"
+    with scenarios {
+  book = "max-gap 2m\nceiling 32.5\nrecipe Dark\nbatches dark-\n{recipe_text}"
+  with_tool(() => {
+    expect check_files(book, header + rows_of("dark-1", good_dark))
+      == refused("recipe, line 2: only max-gap may stand above the first recipe line")
+  })
+}
+
 test "the help mentions books and --day" with scenarios {
   with_tool(() => {
     expect run_command("--help").stdout.contains("a book of recipes")
