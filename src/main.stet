@@ -13,7 +13,7 @@ import ./input { InputError }
 import ./log_file
 import ./recipe_file
 import ./recipes { Recipe }
-import ./report
+import ./report { Origin, Tally }
 import ./verdicts
 
 // Checks each batch in a chocolate tempering log against a recipe, or a book of recipes.
@@ -44,8 +44,6 @@ data Unusable { message: Text }
 
 type RecipeFile = single(Recipe) | book(Book)
 
-data Tally { batch_count: Size = 0, failed_count: Size = 0 }
-
 // Reads a file, or standard input if there's no path, and names it in any failure.
 fn load<T: Owned>(name: Str, path: Path?, parse: fn(Str) -> T fails InputError) -> T {
   bytes = io.reader_or_stdin(path).read_all() catch e { fail Unusable { message: e.unquoted() } }
@@ -65,18 +63,18 @@ fn print_report(batches: [Batch], recipe: Recipe, day: Date?) -> Outcome {
     }
   }
 
-  var failed_count = 0
+  var total = Tally {}
   io.with_stdout(add => {
     for batch in batches {
       verdict = verdicts.judge(batch, recipe)
-      if not verdict.passed() { failed_count += 1 }
+      total.count(verdict)
       add("{report.batch_section(batch, recipe, verdict)}\n")
     }
 
-    add(report.summary(batches.size, failed_count, day: day))
+    add(report.total_line(total, if day is some(date) { :day(date) } else { :whole_log }))
   })
 
-  if failed_count == 0 { :all_passed } else { :some_failed }
+  if total.failed == 0 { :all_passed } else { :some_failed }
 }
 
 fn print_book_report(assignments: [Assignment], book: Book, day: Date?) -> Outcome {
@@ -97,32 +95,28 @@ fn print_book_report(assignments: [Assignment], book: Book, day: Date?) -> Outco
     }
   }
 
-  var tallies = List.filled(book.recipes.size, Tally {}), failed_count = 0
+  var tallies = List.filled(book.recipes.size, Tally {}), total = Tally {}
   io.with_stdout(add => {
     for assignment in assignments {
       Assignment { batch, choice } = assignment
       named = book.recipes[choice.position]
       verdict = verdicts.judge(batch, named.recipe)
-      tallies[choice.position].batch_count += 1
-      if not verdict.passed() {
-        tallies[choice.position].failed_count += 1
-        failed_count += 1
-      }
-
-      origin = report.recipe_line(named.name, choice.reason)
+      total.count(verdict)
+      tallies[choice.position].count(verdict)
+      origin = Origin { recipe_name: named.name, reason: choice.reason }
       add("{report.batch_section(batch, named.recipe, verdict, origin)}\n")
     }
 
     for position, tally in tallies {
-      if tally.batch_count > 0 {
-        add(report.summary(tally.batch_count, tally.failed_count, book.recipes[position].name))
+      if tally.batch_count() > 0 {
+        add(report.total_line(tally, :recipe(book.recipes[position].name)))
       }
     }
 
-    add(report.summary(assignments.size, failed_count, day: day))
+    add(report.total_line(total, if day is some(date) { :day(date) } else { :whole_log }))
   })
 
-  if failed_count == 0 { :all_passed } else { :some_failed }
+  if total.failed == 0 { :all_passed } else { :some_failed }
 }
 
 fn parse_recipe_file(text: Str) -> RecipeFile {

@@ -8,10 +8,30 @@ import ./findings { Citation, degrees, explain }
 import ./recipes { Recipe }
 import ./verdicts { Verdict }
 
-// `origin` is a recipe_line, or nothing if there's no book.
-pub fn batch_section(batch: Batch, recipe: Recipe, verdict: Verdict, origin: Str = "") -> Text {
+// Which of a book's recipes a batch got, and why.
+pub data Origin { recipe_name: Str, reason: read Reason }
+
+pub data Tally { passed: Size = 0, failed: Size = 0 }
+
+// The batches that a total sums up.
+pub type Scope = whole_log | day(Date) | recipe(Str)
+
+pub fn Tally.count(edit self, verdict: Verdict) {
+  if verdict.passed() { @passed += 1 } else { @failed += 1 }
+}
+
+pub fn Tally.batch_count(self) -> Int { @passed + @failed }
+
+// A batch has no origin under a single recipe.
+pub fn batch_section(
+  batch: Batch,
+  recipe: Recipe,
+  verdict: Verdict,
+  origin: Origin? = none,
+) -> Text {
   word = if verdict.passed() { "PASS" } else { "FAIL" }
-  var section = "{word}  {printf.replace_control_chars(batch.name)}\n{origin}"
+  var section = "{word}  {printf.replace_control_chars(batch.name)}\n"
+  if origin is some(chosen) { section.add(recipe_line(chosen)) }
   for finding in explain(batch, recipe, verdict) {
     section.add(
       "  {finding.subject.pad_end(8)} {finding.status.label.pad_end(7)} {finding.summary}\n"
@@ -23,13 +43,13 @@ pub fn batch_section(batch: Batch, recipe: Recipe, verdict: Verdict, origin: Str
   section
 }
 
-pub fn recipe_line(name: Str, reason: Reason) -> Text {
-  why = match reason {
+fn recipe_line(origin: Origin) -> Text {
+  why = match origin.reason {
     :named_on(line) => "named on line {line}"
     :begins_with(beginning) => "batch name begins with {printf.replace_control_chars(beginning)}"
   }
 
-  "  recipe   {printf.replace_control_chars(name)} ({why})\n"
+  "  recipe   {printf.replace_control_chars(origin.recipe_name)} ({why})\n"
 }
 
 fn citation_row(citation: Citation) -> List<Text> {
@@ -37,15 +57,13 @@ fn citation_row(citation: Citation) -> List<Text> {
   ["line {reading.line}", reading.time_text, degrees(reading.temperature), citation.note]
 }
 
-// Sums up the batches of one recipe, or all of them if none is named.
-pub fn summary(
-  batch_count: Size,
-  failed_count: Size,
-  recipe_name: Str? = none,
-  day: Date? = none,
-) -> Text {
-  noun = if batch_count == 1 { "batch" } else { "batches" }
-  of = recipe_name.map(name => " of {printf.replace_control_chars(name)}") else ""
-  on = day.map(date => " on {date}") else ""
-  "{batch_count} {noun}{of}{on}: {batch_count - failed_count} passed, {failed_count} failed\n"
+pub fn total_line(tally: Tally, scope: Scope) -> Text {
+  noun = if tally.batch_count() == 1 { "batch" } else { "batches" }
+  label: Text = match scope {
+    :whole_log => ""
+    :day(day) => " on {day}"
+    :recipe(name) => " of {printf.replace_control_chars(name)}"
+  }
+
+  "{tally.batch_count()} {noun}{label}: {tally.passed} passed, {tally.failed} failed\n"
 }

@@ -130,6 +130,8 @@ test "a batch's name can't forge a line of the report" {
     == "FAIL  a\u{fffd}PASS  b\u{fffd}[2J"
 }
 
-expect summary(1, 0) == "1 batch: 1 passed, 0 failed\n"
-expect summary(5, 2) == "5 batches: 3 passed, 2 failed\n"
-expect summary(3000, 1000) == "3000 batches: 2000 passed, 1000 failed\n"
+expect total_line(Tally { passed: 1 }, :whole_log) == "1 batch: 1 passed, 0 failed\n"
+expect total_line(Tally { passed: 3, failed: 2 }, :whole_log) == "5 batches: 3 passed, 2 failed\n"
+
+expect total_line(Tally { passed: 2000, failed: 1000 }, :whole_log)
+  == "3000 batches: 2000 passed, 1000 failed\n"
