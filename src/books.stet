@@ -28,7 +28,6 @@ pub type Book {
 
 pub type Reason = named_on(Size) | begins_with(Text)
 pub data Choice { position: Size, reason: Reason }
-pub data Assignment { batch: Batch, choice: Choice }
 
 pub fn Book.new() -> Book { Book {} }
 
@@ -144,34 +143,6 @@ pub fn Book.choose(self, batch: Batch) -> Choice? {
   }
 
   none
-}
-
-// Gives each batch its recipe. This has to wait for the whole log, whose last row may name one.
-pub fn Book.assign(self, take batches: List<Batch>) -> List<Assignment> {
-  spec given = old batches
-  claim if succeeds {
-    result.size == given.size and every i, assignment in result {
-      assignment.batch == given[i] and @settles(assignment.batch, assignment.choice)
-    }
-  } else {
-    any batch in given { @leaves_open(batch) }
-  }
-
-  var assignments = List<Assignment>()
-  for batch in take batches {
-    choice = @choose(batch) else fail no_recipe(batch)
-    assignments.push(Assignment { batch, choice })
-  }
-
-  assignments
-}
-
-fn no_recipe(batch: Batch) -> InputError {
-  advice = "name one in a recipe column, or list how its name begins on a batches line"
-  InputError {
-    line: batch.readings[0].line,
-    message: "the batch \"{batch.name}\" has no recipe: {advice}",
-  }
 }
 
 // The recipe that a beginning is listed for, wherever that recipe stands in the book.

@@ -1,5 +1,6 @@
 // Which of a log's batches belong to one day.
 import time { Date }
+import ./assignments { Assignment }
 import ./batches { Batch, Reading }
 import ./input { InputError }
 
@@ -18,20 +19,21 @@ pub spec fn is_wanted(batch: Batch, day: Date?) -> Bool {
 
 // Keeps the batches that have a reading on the day, or all of them if there's no day. Each is kept
 // whole, since cutting one at midnight could hide an overheating, or break a good hold in two.
-pub fn select<T>(take items: List<T>, day: Date?, batch_of: fn(T) -> read Batch) -> List<T> {
-  spec given = old items
+pub fn select(take assignments: List<Assignment>, day: Date?) -> List<Assignment> {
+  spec given = old assignments
   claim if succeeds {
-    identical(result, given.filter(item => is_wanted(batch_of(item), day)))
+    identical(result, given.filter(assignment => is_wanted(assignment.batch, day)))
   }
 
   // A day with no batches has none that fails, so it would look like a good day.
-  claim fails == (day is not none and every item in given { not is_wanted(batch_of(item), day) })
+  claim fails
+    == (day is not none and every assignment in given { not is_wanted(assignment.batch, day) })
 
-  wanted = day else return items
-  items.retain(item => has_reading_on(batch_of(item), wanted))
-  if items.is_empty() {
+  wanted = day else return assignments
+  assignments.retain(assignment => has_reading_on(assignment.batch, wanted))
+  if assignments.is_empty() {
     fail InputError { message: "the log has no readings on {wanted}" }
   }
 
-  items
+  assignments
 }

@@ -1,11 +1,17 @@
+import ./assignments { RecipeFile }
 import ./log_file
+import ./samples { dark }
 
 // Lists the lines of each batch that's kept, of a log whose rows are a name and a time.
 fn kept(rows: [Str], day: Str) -> Text {
   log = "batch,time,temperature\n" + rows.map(row => "{row},46\n").join("")
   date = Date.parse(day) else panic("not a date")
-  batches = select(log_file.parse(log), date, batch => batch) catch e { return e.message }
-  batches
+  selected = select(RecipeFile.single(dark).assign(log_file.parse(log)), date) catch e {
+    return e.message
+  }
+
+  selected
+    .map(assignment => assignment.batch)
     .map(batch => "{batch.name} {batch.readings.map(reading => "{reading.line}").join(" ")}")
     .join("; ")
 }

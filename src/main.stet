@@ -5,14 +5,11 @@ import cli
 import io
 import system
 import time { Date }
-import ./batches { Batch }
-import ./book_file
-import ./books { Assignment, Book }
+import ./assignments { Assignment, RecipeFile }
+import ./books { Choice }
 import ./days
 import ./input { InputError }
 import ./log_file
-import ./recipe_file
-import ./recipes { Recipe }
 import ./report { Origin, Tally }
 import ./verdicts
 
@@ -42,8 +39,6 @@ table Outcome | exit_code: u8 {
 
 data Unusable { message: Text }
 
-type RecipeFile = single(Recipe) | book(Book)
-
 // Reads a file, or standard input if there's no path, and names it in any failure.
 fn load<T: Owned>(name: Str, path: Path?, parse: fn(Str) -> T fails InputError) -> T {
   bytes = io.reader_or_stdin(path).read_all() catch e { fail Unusable { message: e.unquoted() } }
@@ -53,34 +48,12 @@ fn load<T: Owned>(name: Str, path: Path?, parse: fn(Str) -> T fails InputError) 
   }
 }
 
-fn print_report(batches: [Batch], recipe: Recipe, day: Date?) -> Outcome {
+fn print_report(assignments: [Assignment], recipes: RecipeFile, day: Date?) -> Outcome {
   // A script that looks only at the exit code never misses a batch that failed.
   claim if succeeds {
-    if every batch in batches { verdicts.judge(batch, recipe).passed() } {
-      result == :all_passed
-    } else {
-      result == :some_failed
-    }
-  }
-
-  var total = Tally {}
-  io.with_stdout(add => {
-    for batch in batches {
-      verdict = verdicts.judge(batch, recipe)
-      total.count(verdict)
-      add("{report.batch_section(batch, recipe, verdict)}\n")
-    }
-
-    add(report.total_line(total, if day is some(date) { :day(date) } else { :whole_log }))
-  })
-
-  if total.failed == 0 { :all_passed } else { :some_failed }
-}
-
-fn print_book_report(assignments: [Assignment], book: Book, day: Date?) -> Outcome {
-  claim if succeeds {
     if every assignment in assignments {
-      verdicts.judge(assignment.batch, book.recipes[assignment.choice.position].recipe).passed()
+      recipes.own_recipe(assignment) is some(recipe)
+        and verdicts.judge(assignment.batch, recipe).passed()
     } {
       result == :all_passed
     } else {
@@ -91,36 +64,36 @@ fn print_book_report(assignments: [Assignment], book: Book, day: Date?) -> Outco
   // No other recipe's settings touch a batch's verdict or its findings.
   claim before report.batch_section(batch, recipe, verdict, _) {
     verdict == verdicts.judge(batch, recipe) and any assignment in assignments {
-      assignment.batch == batch and book.recipes.get(assignment.choice.position)?.recipe == recipe
+      assignment.batch == batch and recipes.own_recipe(assignment) == recipe
     }
   }
 
-  var tallies = List.filled(book.recipes.size, Tally {}), total = Tally {}
+  named = recipes.named_recipes()
+  var total = Tally {}, tallies = List.filled(named.size, Tally {})
   io.with_stdout(add => {
     for assignment in assignments {
       Assignment { batch, choice } = assignment
-      named = book.recipes[choice.position]
-      verdict = verdicts.judge(batch, named.recipe)
+      recipe = recipes.recipe_for(assignment)
+      verdict = verdicts.judge(batch, recipe)
       total.count(verdict)
-      tallies[choice.position].count(verdict)
-      origin = Origin { recipe_name: named.name, reason: choice.reason }
-      add("{report.batch_section(batch, named.recipe, verdict, origin)}\n")
+      var origin: Origin? = none
+      if choice is some(Choice { position, reason }) {
+        tallies[position].count(verdict)
+        origin = Origin { recipe_name: named[position].name, reason }
+      }
+
+      add(report.batch_section(batch, recipe, verdict, origin))
+      add("\n")
     }
 
     for position, tally in tallies {
-      if tally.batch_count() > 0 {
-        add(report.total_line(tally, :recipe(book.recipes[position].name)))
-      }
+      if tally.batch_count() > 0 { add(report.total_line(tally, :recipe(named[position].name))) }
     }
 
     add(report.total_line(total, if day is some(date) { :day(date) } else { :whole_log }))
   })
 
   if total.failed == 0 { :all_passed } else { :some_failed }
-}
-
-fn parse_recipe_file(text: Str) -> RecipeFile {
-  if book_file.parse(text) is some(book) { :book(book) } else { :single(recipe_file.parse(text)) }
 }
 
 // Both files are read whole before anything is printed, since a later line may fail any batch.
@@ -130,37 +103,23 @@ fn run(options: Options) -> Outcome {
   claim before report.batch_section(batch, _, _, _) { days.is_wanted(batch, options.day) }
 
   // Nor is it counted. Every other batch is, with all of its readings, so midnight hides nothing.
-  claim before print_report(batches, _, _) {
-    batches.size > 0 and any log_file.parse(_, _) returned whole {
-      batches == whole.filter(batch => days.is_wanted(batch, options.day))
-    }
-  }
-
-  claim before print_book_report(assignments, _, _) {
+  claim before RecipeFile.assign(_, batches) { log_file.parse(_, _) returned batches }
+  claim before print_report(assignments, _, _) {
     assignments.size > 0
-      and any Book.assign(_, _) returned whole {
+      and any RecipeFile.assign(_, _) returned whole {
         assignments == whole.filter(assignment => days.is_wanted(assignment.batch, options.day))
       }
   }
 
-  recipes = load("{options.recipe}", options.recipe.path(), parse_recipe_file)
+  recipes = load("{options.recipe}", options.recipe.path(), RecipeFile.parse)
   log_path = options.log.path()
   log_name = if log_path is none { "standard input" } else { options.log.text() }
-  day = options.day
-  match recipes {
-    :single(recipe) => {
-      batches =
-        load(log_name, log_path, text => days.select(log_file.parse(text), day, batch => batch))
-      print_report(batches, recipe, day)
-    }
-    :book(book) => {
-      assignments = load(log_name, log_path, text => {
-        days.select(book.assign(log_file.parse(text, book)), day, assignment => assignment.batch)
-      })
+  assignments = load(log_name, log_path, text => {
+    batches = log_file.parse(text, recipes.as_book())
+    days.select(recipes.assign(batches), options.day)
+  })
 
-      print_book_report(assignments, book, day)
-    }
-  }
+  print_report(assignments, recipes, options.day)
 }
 
 fn stop(outcome: Outcome, message: Str) -> u8 {

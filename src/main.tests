@@ -5,8 +5,9 @@ import time
 import server/scenarios { CommandResult, run_command, write_file }
 import ./batches { Reading }
 import ./model { model_passes, model_section, without_layout }
-import ./recipes { Temperature }
+import ./recipes { Recipe, Temperature }
 import ./trials { Edit, MaxGap, Plan, edited_batch }
+import ./recipe_file
 
 const recipe_text = """
   melt 45 to 50 for 1m
