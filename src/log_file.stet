@@ -5,22 +5,17 @@
 //
 // If it's read with a book, a recipe column may name each batch's recipe.
 import csv
-import time
 import unicode
 import ./batches { Batch, Naming, Reading }
 import ./books { Book }
 import ./input { InputError, read_temperature }
 import ./names { name_key }
 import ./recipes { Temperature }
+import ./timestamps
 
-part log_rules
-
-const signs_of_damage = ascii_set("\n\r\u{0}")
+part log_damage, log_rules
 
 data Columns { batch: Size, time: Size, temperature: Size, recipe: Size? }
-
-// A time with no UTC offset is kept as if it were UTC, since only differences matter.
-data Timestamp { at: Moment, has_offset: Bool }
 
 // What one row says. Rows with the same key belong to the same batch.
 data Entry { name: Str, key: Text, reading: Reading, has_offset: Bool }
@@ -188,59 +183,6 @@ fn missing_column(name: Str) -> InputError {
   }
 }
 
-// Two stray quotes, such as ditto marks, make one cell of all the rows between them. That's valid
-// CSV, and nothing can tell it from a note of several lines. NULs are what a power cut leaves in
-// place of the rows that it lost.
-fn refuse_damage(cells: [Text], line: Size) {
-  claim succeeds == is_intact(cells)
-
-  if cells.any(cell => cell.find_in(signs_of_damage) is not none) {
-    is_split = cells.any(cell => cell.has('\n') or cell.has('\r'))
-    fail if is_split { open_quote(line) } else { nul_byte(line) }
-  }
-}
-
-// The CSV library reads on past an open quote, so what it finds wrong may be many lines below it.
-fn explain_csv_error(text: Str, error: csv.ParseError) -> InputError {
-  for index, line in text.lines().first_items(error.line) {
-    if line.has(0) { return nul_byte(index + 1) }
-    if leaves_quote_open(line.cut('\r').0) { return open_quote(index + 1) }
-  }
-
-  InputError { line: error.line, message: "{error.kind.message()}" }
-}
-
-fn leaves_quote_open(line: Str) -> Bool {
-  if not line.has('"') { return false }
-  _ = csv.rows(line, ',') catch e { return e.kind == :unclosed_quote }
-  false
-}
-
-fn open_quote(line: Size) -> InputError {
-  InputError { line, message: "a quote isn't closed here, and a cell has to stay on one line" }
-}
-
-fn nul_byte(line: Size) -> InputError {
-  InputError { line, message: "this line has a NUL byte, so rows may have been lost here" }
-}
-
-// Such a name would look like its batch's, but make another.
-fn refuse_control_chars(name: Str, line: Size) {
-  claim succeeds == has_no_stray_control(name)
-
-  for c in name.chars {
-    invariant has_no_stray_control(_rest) == has_no_stray_control(name)
-
-    if unicode.category(c) == :control and not c.is_space() {
-      code = Int(c).hex(4).upper_ascii()
-      fail InputError {
-        line,
-        message: "the batch name has the control character U+{code}, so rows may have been lost here",
-      }
-    }
-  }
-}
-
 fn read_entry(cells: [Text], columns: Columns, line: Size) -> Entry {
   claim if succeeds {
     result.reading.line == line and is_read_from(result, cells, columns)
@@ -254,7 +196,7 @@ fn read_entry(cells: [Text], columns: Columns, line: Size) -> Entry {
   }
 
   time_text = cells[columns.time].trim()
-  timestamp = parse_timestamp(time_text) else fail InputError {
+  timestamp = timestamps.parse(time_text) else fail InputError {
     line,
     message: "\"{time_text}\" isn't a date and time: write one such as 2027-01-06 09:30:00",
   }
@@ -352,18 +294,4 @@ fn OpenBatch.name_recipe(edit self, naming: Naming) {
       message: "this row names a different recipe from its batch's row on line {earlier.line}",
     }
   }
-}
-
-fn parse_timestamp(text: Str) -> Timestamp? {
-  if time.parse(text) is some(at) { return Timestamp { at, has_offset: true } }
-
-  // A TimeOfDay keeps only milliseconds, which could turn a long gap into one that's allowed.
-  if text.has('.') {
-    return Timestamp { at: try time.parse("{text}Z"), has_offset: false }
-  }
-
-  (date_text, clock_text) = text.cut(if text.has('T') { 'T' } else { ' ' })
-  date = try time.Date.parse(date_text)
-  clock = try time.TimeOfDay.parse(try clock_text)
-  Timestamp { at: date.at(clock), has_offset: false }
 }

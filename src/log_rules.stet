@@ -69,7 +69,7 @@ spec fn is_read_from(entry: Entry, cells: [Text], columns: Columns) -> Bool {
     and has_no_stray_control(entry.name)
     and entry.key == name_key(entry.name)
     and entry.reading.time_text == cells[columns.time].trim()
-    and parse_timestamp(entry.reading.time_text) is some(timestamp)
+    and timestamps.parse(entry.reading.time_text) is some(timestamp)
     and entry.reading.at == timestamp.at
     and Temperature.read(cells[columns.temperature].trim()) == entry.reading.temperature
 }
