@@ -13,9 +13,7 @@ import ./names { name_key }
 import ./recipes { Temperature }
 import ./timestamps
 
-part log_damage, log_rules
-
-data Columns { batch: Size, time: Size, temperature: Size, recipe: Size? }
+part log_damage, log_header, log_rules
 
 // What one row says. Rows with the same key belong to the same batch.
 data Entry { name: Str, key: Text, reading: Reading, has_offset: Bool }
@@ -42,44 +40,19 @@ fn read_batches(text: Str, book: Book?) -> List<Batch> {
   // A named reader would refuse two other columns with one name, and take a blank row as the
   // header.
   var reader = csv.reader(text, ',')
-  spec whole = csv.table_of(csv.without_bom(text, true), ',')
-
-  // For the proof: `above` is the blank rows before the header.
-  spec var above = List<Row>()
-  loop {
-    invariant reader.separator_byte() == ',' and not reader.is_exact()
-    invariant above.size <= whole.size
-      and csv.table_of(reader.remaining(), ',') == whole[above.size..]
-    invariant every k, row in above { csv.has_same_cells([row.cells], [whole[k]]) }
-    invariant every row in above { is_blank_row(row) and is_intact(row.cells) }
-
-    if not reader.next() { fail missing_column("batch") }
-    refuse_damage(reader.row, reader.line)
-    if not reader.row.all(cell => cell.is_blank()) { break }
-    spec above = above + [Row { cells: reader.row, entry: none }]
-  }
-
-  header = reader.row
-  columns = Columns {
-    batch: find_column(header, "batch", reader.line),
-    time: find_column(header, "time", reader.line),
-    temperature: find_column(header, "temperature", reader.line),
-    recipe: if book is none { none } else { find_recipe_column(header, reader.line) },
-  }
+  header = read_header(edit reader, has_book: book is not none)
+  columns = header.columns
 
   // For the proof: `table` is the rows below the header, and `rows` is those that have been read.
-  spec table = csv.table_of(reader.remaining(), ',')
-  prove whole.size == above.size + 1 + table.size and table == whole[above.size + 1..]
-  prove csv.has_same_cells([header], [whole[above.size]])
+  spec table = rows_left(reader)
   spec var rows = List<Row>()
   var by_name = Map<Text, OpenBatch>(), spellings = Map<Text, Size>()
   while reader.next() {
-    invariant reader.separator_byte() == ',' and not reader.is_exact()
-    invariant rows.size <= table.size
-      and csv.table_of(reader.remaining(), ',') == table[rows.size..]
+    invariant is_plain(reader)
+    invariant rows.size <= table.size and rows_left(reader) == table[rows.size..]
     invariant every k, row in rows { csv.has_same_cells([row.cells], [table[k]]) }
     invariant every row in rows {
-      row.cells.size == header.size and is_intact(row.cells) and is_read(row, columns)
+      row.cells.size == header.names.size and is_intact(row.cells) and is_read(row, columns)
     }
 
     // Each batch has exactly the readings of its own rows so far.
@@ -112,12 +85,11 @@ fn read_batches(text: Str, book: Book?) -> List<Batch> {
     invariant if book is some(known) { are_spellings_of(spellings, known) }
 
     refuse_damage(reader.row, reader.line)
-    if reader.row.size != header.size {
+    if reader.row.size != header.names.size {
       fail csv.ParseError { line: reader.line, kind: :wrong_cell_count }
     }
 
-    // A spreadsheet saves an empty row as a line of commas.
-    if reader.row.all(cell => cell.is_blank()) {
+    if is_blank(reader.row) {
       spec rows = rows + [Row { cells: reader.row, entry: none }]
       continue
     }
@@ -134,7 +106,7 @@ fn read_batches(text: Str, book: Book?) -> List<Batch> {
   }
 
   prove rows.size == table.size
-  spec sheet = Sheet { above, header: Header { names: header, columns }, rows }
+  spec sheet = Sheet { header, rows }
   prove is_sheet_of(sheet, text)
 
   batches = into_batches(by_name)
@@ -151,36 +123,6 @@ fn into_batches(take by_name: Map<Text, OpenBatch>) -> List<Batch> {
   var batches = List<Batch>()
   for _, open in take by_name { batches.push(open.batch) }
   batches
-}
-
-fn find_column(header: [Text], name: Str, line: Size) -> Size {
-  claim if succeeds { is_named(header, result, name) }
-
-  column =
-    header.find_where(cell => cell.trim().lower_ascii() == name) else fail missing_column(name)
-  if header[column + 1..].any(cell => cell.trim().lower_ascii() == name) {
-    fail csv.ParseError { line, kind: :duplicate_column }
-  }
-
-  column
-}
-
-// This column isn't missed if it's left out, so a heading that only looks right has to count too.
-fn find_recipe_column(header: [Text], line: Size) -> Size? {
-  claim if succeeds { is_recipe_column(header, result) }
-
-  column = try header.find_where(cell => name_key(cell) == "recipe")
-  if header[column + 1..].any(cell => name_key(cell) == "recipe") {
-    fail csv.ParseError { line, kind: :duplicate_column }
-  }
-
-  column
-}
-
-fn missing_column(name: Str) -> InputError {
-  InputError {
-    message: "the log has no {name} column: begin it with the line batch,time,temperature",
-  }
 }
 
 fn read_entry(cells: [Text], columns: Columns, line: Size) -> Entry {

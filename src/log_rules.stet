@@ -1,10 +1,11 @@
 // What it means to have read a log. Only claims use this, and none of it runs.
 part of log_file
 
-// The CSV file, as a proof sees it. A row has no entry if it was skipped, as those that are above
-// the header are.
-spec data Sheet { above: List<Row>, header: Header, rows: List<Row> }
-data Header { names: List<Text>, columns: Columns }
+// The bytes of each cell of each row, as the CSV library finds them.
+type Table = List<List<List<u8>>>
+
+// The CSV file, as a proof sees it. A row has no entry if it was skipped.
+spec data Sheet { header: Header, rows: List<Row> }
 data Row { cells: List<Text>, entry: Entry?, naming: Naming? = none }
 
 // This says nothing of line numbers, since the CSV library has no claim about them.
@@ -22,19 +23,43 @@ spec fn has_every_row(batches: [Batch], text: Str, book: Book?) -> Bool {
 spec fn is_sheet_of(sheet: Sheet, text: Str) -> Bool {
   table = csv.table_of(csv.without_bom(text, true), ',')
   header = sheet.header
-  start = sheet.above.size
+  start = header.blank_rows_above.size
   table.size == start + 1 + sheet.rows.size
-    and (every k, row in sheet.above { csv.has_same_cells([row.cells], [table[k]]) })
-    and (every row in sheet.above { is_blank_row(row) and is_intact(row.cells) })
-    and csv.has_same_cells([header.names], [table[start]])
-    and is_intact(header.names)
-    and is_named(header.names, header.columns.batch, "batch")
-    and is_named(header.names, header.columns.time, "time")
-    and is_named(header.names, header.columns.temperature, "temperature")
+    and is_header_of(header, table)
     and (every k, row in sheet.rows { csv.has_same_cells([row.cells], [table[start + 1 + k]]) })
     and (every row in sheet.rows {
       row.cells.size == header.names.size and is_intact(row.cells) and is_read(row, header.columns)
     })
+}
+
+// The reader splits cells at commas, and skips empty lines.
+spec fn is_plain(reader: csv.Reader) -> Bool {
+  reader.separator_byte() == ',' and not reader.is_exact()
+}
+
+spec fn rows_left(reader: csv.Reader) -> Table { csv.table_of(reader.remaining(), ',') }
+
+// The header is a row of the table, and all of the rows above it are blank.
+spec fn is_header_of(header: Header, table: Table) -> Bool {
+  start = header.blank_rows_above.size
+  start < table.size
+    and are_blank_rows_of(header.blank_rows_above, table)
+    and csv.has_same_cells([header.names], [table[start]])
+    and is_intact(header.names)
+    and are_columns_of(header.columns, header.names)
+}
+
+// The table begins with these rows, which have nothing in them.
+spec fn are_blank_rows_of(rows: [Row], table: Table) -> Bool {
+  rows.size <= table.size
+    and (every k, row in rows { csv.has_same_cells([row.cells], [table[k]]) })
+    and every row in rows { is_blank_row(row) and is_intact(row.cells) }
+}
+
+spec fn are_columns_of(columns: Columns, names: [Text]) -> Bool {
+  is_only_column_headed(names, columns.batch, "batch")
+    and is_only_column_headed(names, columns.time, "time")
+    and is_only_column_headed(names, columns.temperature, "temperature")
 }
 
 spec fn is_intact(cells: [Text]) -> Bool {
@@ -47,10 +72,9 @@ spec fn has_no_stray_control(name: Str) -> Bool {
   every c in name.chars { unicode.category(c) != :control or c.is_space() }
 }
 
-// This column has the name, and no other does.
-spec fn is_named(names: [Text], column: Size, name: Str) -> Bool {
+spec fn is_only_column_headed(names: [Text], column: Size, heading: Str) -> Bool {
   column < names.size
-    and every i in 0..names.size { (names[i].trim().lower_ascii() == name) == (i == column) }
+    and every i in 0..names.size { (names[i].trim().lower_ascii() == heading) == (i == column) }
 }
 
 spec fn is_blank_row(row: Row) -> Bool {
