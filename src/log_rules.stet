@@ -14,7 +14,7 @@ spec fn has_every_row(batches: [Batch], text: Str, book: Book?) -> Bool {
     is_sheet_of(sheet, text)
       and are_batches_of(batches, sheet.rows)
       and has_namings(sheet, book)
-      and are_named_by(batches, sheet.rows)
+      and have_first_namings(batches, sheet.rows)
   }
 }
 
@@ -49,11 +49,12 @@ spec fn is_header_of(header: Header, table: Table) -> Bool {
     and are_columns_of(header.columns, header.names)
 }
 
-// The table begins with these rows, which have nothing in them.
+spec fn begins_with(table: Table, rows: [Row]) -> Bool {
+  rows.size <= table.size and every k, row in rows { csv.has_same_cells([row.cells], [table[k]]) }
+}
+
 spec fn are_blank_rows_of(rows: [Row], table: Table) -> Bool {
-  rows.size <= table.size
-    and (every k, row in rows { csv.has_same_cells([row.cells], [table[k]]) })
-    and every row in rows { is_blank_row(row) and is_intact(row.cells) }
+  begins_with(table, rows) and every row in rows { is_blank_row(row) and is_intact(row.cells) }
 }
 
 spec fn are_columns_of(columns: Columns, names: [Text]) -> Bool {
@@ -145,7 +146,7 @@ spec fn is_naming_of(naming: Naming?, cell: Str, line: Size, book: Book) -> Bool
 }
 
 // Each batch has the first naming among its own rows, and the rest of them agree with it.
-spec fn are_named_by(batches: [Batch], rows: [Row]) -> Bool {
+spec fn have_first_namings(batches: [Batch], rows: [Row]) -> Bool {
   (every batch in batches { batch.naming == first_naming(rows, name_key(batch.name)) })
     and every row in rows {
       if row.entry is some(entry) and row.naming is some(naming) {
@@ -160,6 +161,45 @@ spec fn first_naming(rows: [Row], key: Text) -> Naming? {
   if last.entry is some(entry) and entry.key == key { last.naming } else { none }
 }
 
-spec fn are_spellings_of(spellings: Map<Text, Size>, book: Book) -> Bool {
-  every cell, position in spellings { book.position_of(cell) == position }
+// The rest of this file says what holds after each row, as read_batches goes through the log.
+
+// The reader has passed just these rows of the table.
+spec fn has_passed(reader: csv.Reader, rows: [Row], table: Table) -> Bool {
+  is_plain(reader) and begins_with(table, rows) and rows_left(reader) == table[rows.size..]
+}
+
+spec fn are_rows_read(rows: [Row], header: Header, book: Book?) -> Bool {
+  (every row in rows {
+    row.cells.size == header.names.size and is_intact(row.cells) and is_read(row, header.columns)
+  }) and every row in rows { is_naming_read(row, header.columns.recipe, book) }
+}
+
+// Each batch has exactly the readings of its own rows.
+spec fn has_readings_of(by_name: Map<Text, OpenBatch>, rows: [Row]) -> Bool {
+  (every key: Text {
+    readings_for(rows, key) == if by_name.get(key) is some(open) { open.batch.readings } else { [] }
+  })
+    and (every row in rows {
+      if row.entry is some(entry) { by_name.has(entry.key) }
+    })
+    and every key, open in by_name { name_key(open.batch.name) == key }
+}
+
+// The same goes for the recipes that its rows name.
+spec fn has_namings_of(by_name: Map<Text, OpenBatch>, rows: [Row]) -> Bool {
+  (every key: Text {
+    first_naming(rows, key) == if by_name.get(key) is some(open) { open.batch.naming } else { none }
+  })
+    and every row in rows {
+      if row.entry is some(entry) and row.naming is some(naming) {
+        by_name.get(entry.key) is some(open)
+          and open.batch.naming is some(first)
+          and first.position == naming.position
+      }
+    }
+}
+
+spec fn are_spellings_of(spellings: Map<Text, Size>, book: Book?) -> Bool {
+  known = book else return true
+  every cell, position in spellings { known.position_of(cell) == position }
 }
