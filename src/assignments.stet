@@ -9,7 +9,7 @@ import ./recipes { Recipe }
 pub type RecipeFile = single(Recipe) | book(Book)
 
 // A single recipe covers every batch, so only a book has a choice.
-pub data Assignment { batch: Batch, choice: Choice? }
+pub data Assignment { batch: read Batch, choice: Choice? }
 
 pub fn RecipeFile.parse(text: Str) -> RecipeFile {
   if book_file.parse(text) is some(book) { :book(book) } else { :single(recipe_file.parse(text)) }
@@ -25,18 +25,17 @@ pub fn RecipeFile.named_recipes(self) -> [NamedRecipe] {
 }
 
 // This has to wait for the whole log, whose last row may name a recipe.
-pub fn RecipeFile.assign(self, take batches: List<Batch>) -> List<Assignment> {
-  spec given = old batches
+pub fn RecipeFile.assign(self, batches: [Batch]) -> List<Assignment> {
   claim if succeeds {
-    result.size == given.size
-      and every i, assignment in result { assignment.batch == given[i] and @settles(assignment) }
+    result.size == batches.size
+      and every i, assignment in result { assignment.batch == batches[i] and @settles(assignment) }
   } else {
-    self is :book(book) and any batch in given { book.leaves_open(batch) }
+    self is :book(book) and any batch in batches { book.leaves_open(batch) }
   }
 
   var assignments = List<Assignment>()
   assignments.reserve(batches.size)
-  for batch in take batches {
+  for batch in batches {
     choice: Choice? = match self {
       :single(_) => none
       :book(book) => book.choose(batch) else fail no_recipe(batch)

@@ -6,9 +6,8 @@ import ./samples { dark }
 fn kept(rows: [Str], day: Str) -> Text {
   log = "batch,time,temperature\n" + rows.map(row => "{row},46\n").join("")
   date = Date.parse(day) else panic("not a date")
-  selected = select(RecipeFile.single(dark).assign(log_file.parse(log)), date) catch e {
-    return e.message
-  }
+  batches = log_file.parse(log) catch e { return e.message }
+  selected = select(RecipeFile.single(dark).assign(batches), date) catch e { return e.message }
 
   selected
     .map(assignment => assignment.batch)

@@ -42,10 +42,12 @@ data Unusable { message: Text }
 // Reads a file, or standard input if there's no path, and names it in any failure.
 fn load<T: Owned>(name: Str, path: Path?, parse: fn(Str) -> T fails InputError) -> T {
   bytes = io.reader_or_stdin(path).read_all() catch e { fail Unusable { message: e.unquoted() } }
-  parse(input.read_text(bytes)) catch e {
-    place: Text = if e.line is some(line) { "{name}, line {line}" } else { name }
-    fail Unusable { message: "{place}: {e.message}" }
-  }
+  parse(input.read_text(bytes)) catch e { fail unusable(name, e) }
+}
+
+fn unusable(file_name: Str, error: InputError) -> Unusable {
+  place: Text = if error.line is some(line) { "{file_name}, line {line}" } else { file_name }
+  Unusable { message: "{place}: {error.message}" }
 }
 
 fn print_report(assignments: [Assignment], recipes: RecipeFile, day: Date?) -> Outcome {
@@ -114,10 +116,10 @@ fn run(options: Options) -> Outcome {
   recipes = load("{options.recipe}", options.recipe.path(), RecipeFile.parse)
   log_path = options.log.path()
   log_name = if log_path is none { "standard input" } else { options.log.text() }
-  assignments = load(log_name, log_path, text => {
-    batches = log_file.parse(text, recipes.as_book())
-    days.select(recipes.assign(batches), options.day)
-  })
+  batches = load(log_name, log_path, text => log_file.parse(text, recipes.as_book()))
+  assignments = days.select(recipes.assign(batches), options.day) catch e {
+    fail unusable(log_name, e)
+  }
 
   print_report(assignments, recipes, options.day)
 }
