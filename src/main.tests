@@ -1,11 +1,11 @@
 // These tests run the real main on a simulated machine.
-import printf
 import random
 import time
 import server/scenarios { CommandResult, run_command, write_file }
 import ./batches { Reading }
-import ./model { model_passes, model_section, without_layout }
-import ./recipes { Recipe, Temperature }
+import ./model { Recipes, Row, model_answer, without_layout }
+import ./recipes { Temperature }
+import ./seasons { Lots, Page, Stem, book_rows, book_text, listed_pages, log_text, season_days }
 import ./trials { Edit, MaxGap, Plan, edited_batch }
 import ./recipe_file
 
@@ -913,38 +913,21 @@ test "the help mentions books and --day" with scenarios {
   })
 }
 
-// A reading, and the name of its batch.
-data Row { name: Text, reading: Reading }
-
-// Whether a batch is left out, from the ticket's words and not the program's code.
-fn model_leaves_out(readings: [Reading], day: Str?) -> Bool {
-  day is some(date) and readings.all(reading => not reading.time_text.contains(date))
-}
-
-fn model_on(day: Str?) -> Text { day.map(date => " on {date}") else "" }
-
-fn expect_empty_day(result: CommandResult, day: Str?) {
-  expect result == refused("log: the log has no readings{model_on(day)}")
-}
-
-fn expect_model_report(result: CommandResult, rows: [Row], recipe: Recipe, day: Str? = none) {
-  var names = List<Text>(), expected = List<Text>(), passes = List<Bool>()
-  for row in rows {
-    if not names.any(name => name.equals_no_case_ascii(row.name)) { names.push(row.name) }
+fn expect_as_modeled(result: CommandResult, rows: [Row], recipes: Recipes, day: Str? = none) {
+  match model_answer(rows, recipes, day) {
+    :report(lines, exit_code) => {
+      expect without_layout(result.stdout) == lines
+      expect result.exit_code == exit_code and result.stderr == ""
+    }
+    :bad_row(line, words) => {
+      expect result.exit_code == 2 and result.stdout == ""
+      expect result.stderr.starts_with("temper: log, line {line}: ")
+      expect result.stderr.contains(words)
+    }
+    :empty_day(date) => {
+      expect result == refused("log: the log has no readings on {date}")
+    }
   }
-
-  for name in names {
-    readings = rows.filter(row => row.name.equals_no_case_ascii(name)).map(row => row.reading)
-    if model_leaves_out(readings, day) { continue }
-    expected.append(model_section(printf.replace_control_chars(name), readings, recipe))
-    passes.push(model_passes(readings, recipe))
-  }
-
-  if day is not none and passes.is_empty() { return expect_empty_day(result, day) }
-  expected.push(model_total(passes, model_on(day)))
-  expect without_layout(result.stdout) == expected
-  expect result.exit_code == if passes.all(pass => pass) { 0 } else { 1 }
-  expect result.stderr == ""
 }
 
 test "under any recipe, two interleaved batches get the whole report of a slow model" (
@@ -970,166 +953,8 @@ test "under any recipe, two interleaved batches get the whole report of a slow m
 
   with_tool(() => {
     write_file("recipe", plan.recipe_lines().join("\n"))
-    expect_model_report(run_command("recipe -", input: log), rows, plan.recipe())
+    expect_as_modeled(run_command("recipe -", input: log), rows, :single(plan.recipe()))
   })
-}
-
-// How batches' names begin. A book may list any but the last.
-table Stem | text: Str {
-  dark     | "dark-"
-  longer   | "Dark-Milk-"
-  longest  | "dark-mılk-2"
-  letter   | "D"
-  seventy  | "70% P"
-  unlisted | "ruby"
-}
-
-data Page { plan: Plan, stems: List<Stem> }
-
-// When a batch begins by the logger's clock, in seconds after 1970 began, and how far that clock is
-// ahead of UTC.
-table Start  | seconds: Int | zone: Str | minutes_ahead: Int {
-  first_day  | 0            | "Z"       | 0
-  overnight  | 86_200       | "Z"       | 0
-  last_hour  | 85_800       | "-05:00"  | -300
-  first_hour | 86_400       | "+05:30"  | 330
-  no_offset  | 172_740      | ""        | 0
-}
-
-// The days that those batches may reach, and one that they don't.
-const season_days: [Str; 4] = ["1970-01-01", "1970-01-02", "1970-01-03", "1971-01-01"]
-
-// A batch is made for one page's recipe, which needn't be the one that it gets. Each of its namings
-// is a row and a page.
-data Lot { stem: Stem, start: Start, page: u8, edits: List<Edit>, namings: List<(u8, u8)> }
-type Lots = List<Lot> where 1 <= it.size <= 4
-
-// What a page says, once it has given up any beginning that an earlier page has.
-data Listed { name: Text, beginnings: List<Text>, recipe: Recipe, text: Text }
-
-fn listed_pages(pages: [Page], shared: MaxGap) -> List<Listed> {
-  var listed = List<Listed>(), taken: List<Stem> = [:unlisted]
-  for index, page in pages {
-    var beginnings = List<Text>()
-    for stem in page.stems {
-      if not taken.has(stem) { beginnings.push(stem.text) }
-      taken.push(stem)
-    }
-
-    name = "Bar {index}"
-    batches: Text = if beginnings.is_empty() { "" } else { "batches {beginnings.join(", ")}" }
-    text = "recipe {name}\n{batches}\n{page.plan.recipe_lines().join("\n")}\n"
-    max_gap = if page.plan.max_gap is :left_out { shared } else { page.plan.max_gap }
-    listed.push(Listed { name, beginnings, recipe: Plan { ..page.plan, max_gap }.recipe(), text })
-  }
-
-  listed
-}
-
-data BookRow { name: Text, reading: Reading, cell: Text }
-
-// Most batches that name a recipe name just one, since two get the log refused.
-fn book_rows(lots: [Lot], book: [Listed], may_disagree: Bool) -> List<BookRow> {
-  var rows = List<BookRow>()
-  for number, lot in lots {
-    name = "{lot.stem.text.replace("i", "İ").replace("ı", "I").upper_ascii()}{number}"
-    var clock = Moment.from_seconds(lot.start.seconds), own = List<BookRow>()
-    for (wait, temperature) in edited_batch(book[Int(lot.page) % book.size].recipe, lot.edits) {
-      clock += wait
-      at = clock - lot.start.minutes_ahead * 1m
-      time_text = "{clock}".replace("Z", lot.start.zone)
-      own.push(BookRow { name, reading: Reading { line: 0, at, time_text, temperature }, cell: "" })
-    }
-
-    for (row, page) in lot.namings {
-      cell = book[Int(if may_disagree { page } else { lot.page }) % book.size].name
-      size = own.size
-      own[Int(row) % size].cell = if page % 2 == 0 { cell } else { cell.upper_ascii() }
-    }
-
-    rows.append(own)
-  }
-
-  rows.sort_by(row => row.reading.at)
-  for index, edit row in rows { row.reading.line = index + 2 }
-  rows
-}
-
-fn model_letters(name: Str) -> Text { name.replace("ı", "i").replace("İ", "i").lower_ascii() }
-
-// The recipe that a batch's rows get and why, from the ticket's words and not the program's code.
-fn model_choice(rows: [BookRow], book: [Listed]) -> (Listed, Text)? {
-  if rows.first_where(row => row.cell != "") is some(row) {
-    listed = try book.first_where(page => page.name.equals_no_case_ascii(row.cell))
-    return (listed, "named on line {row.reading.line}")
-  }
-
-  name = model_letters(rows[0].name)
-  matches = book
-    .flat_map(page => page.beginnings.map(beginning => (page, beginning)))
-    .filter(((_, beginning)) => name.starts_with(model_letters(beginning)))
-  (listed, longest) = try matches.max_by(((_, beginning)) => beginning.size)
-  (listed, "batch name begins with {longest}")
-}
-
-fn model_total(passes: [Bool], of: Str) -> Text {
-  total = passes.size.with_noun("batch", "batches")
-  "{total}{of}: {passes.count(pass => pass)} passed, {passes.count(pass => not pass)} failed"
-}
-
-fn expect_refused_by(result: CommandResult, row: BookRow, words: Str) {
-  expect result.exit_code == 2 and result.stdout == ""
-  expect result.stderr.starts_with("temper: log, line {row.reading.line}: ")
-  expect result.stderr.contains(words)
-}
-
-fn expect_model_book_report(
-  result: CommandResult,
-  rows: [BookRow],
-  book: [Listed],
-  day: Str? = none,
-) {
-  for row in rows.filter(row => row.cell != "") {
-    first = rows.filter(other => other.name == row.name and other.cell != "")[0]
-    if not first.cell.equals_no_case_ascii(row.cell) {
-      return expect_refused_by(result, row, "on line {first.reading.line}\n")
-    }
-  }
-
-  var names = List<Text>(), expected = List<Text>(), outcomes = List<(Text, Bool)>()
-  for row in rows { names.push_unique(row.name) }
-  for name in names {
-    own = rows.filter(row => row.name == name)
-    (listed, why) = model_choice(own, book) else return expect_refused_by(result, own[0], name)
-    readings = own.map(row => row.reading)
-    if model_leaves_out(readings, day) { continue }
-    var section = model_section(name, readings, listed.recipe)
-    section.insert(1, "recipe {listed.name} ({why})")
-    expected.append(section)
-    outcomes.push((listed.name, model_passes(readings, listed.recipe)))
-  }
-
-  if day is not none and outcomes.is_empty() { return expect_empty_day(result, day) }
-  for listed in book {
-    passes = outcomes.filter(outcome => outcome.0 == listed.name).map(outcome => outcome.1)
-    if not passes.is_empty() { expected.push(model_total(passes, " of {listed.name}")) }
-  }
-
-  expected.push(model_total(outcomes.map(outcome => outcome.1), model_on(day)))
-  expect without_layout(result.stdout) == expected
-  expect result.exit_code == if outcomes.all(outcome => outcome.1) { 0 } else { 1 }
-  expect result.stderr == ""
-}
-
-fn book_text(book: [Listed], shared: MaxGap) -> Text {
-  "{shared.line}\n{book.map(listed => listed.text).join("")}"
-}
-
-fn log_text(rows: [BookRow]) -> Text {
-  recipe_header
-    + rows
-      .map(row => "{row.name},{row.reading.time_text},{row.reading.temperature},{row.cell}\n")
-      .join("")
 }
 
 // The model gives each batch its own recipe and no other, and chooses it in any order of the book.
@@ -1148,7 +973,7 @@ test "under any book, in any order, a mixed day gets the whole report of a slow 
   log = log_text(rows)
   with_tool(
     () => for _ in 0..3 {
-      expect_model_book_report(check_files(book_text(book, shared), log), rows, book)
+      expect_as_modeled(check_files(book_text(book, shared), log), rows, :book(book))
       rng.shuffle(edit book)
     }
   )
@@ -1163,12 +988,11 @@ test "under a book or a single recipe, each day of a season gets the whole repor
   book = listed_pages(others + [Page { ..first, stems: Stem.all }], :left_out)
   rows = book_rows(lots, book, may_disagree)
   log = log_text(rows)
-  plain = rows.map(row => Row { name: row.name, reading: row.reading })
   single = first.plan.recipe_lines().join("\n")
   with_tool(
     () => for day in season_days {
-      expect_model_book_report(check_day(day, book_text(book, :left_out), log), rows, book, day)
-      expect_model_report(check_day(day, single, log), plain, first.plan.recipe(), day)
+      expect_as_modeled(check_day(day, book_text(book, :left_out), log), rows, :book(book), day)
+      expect_as_modeled(check_day(day, single, log), rows, :single(first.plan.recipe()), day)
     }
   )
 }
@@ -1202,7 +1026,7 @@ fn expect_no_line_lost(recipe: [u8], log: [u8]) {
     expect result.stdout == "" and result.stderr.starts_with("temper: ")
   } else {
     rows = plain_rows(log.utf8_lossy()) else panic("a line was skipped or guessed at")
-    expect_model_report(result, rows, recipe_file.parse(recipe.utf8_lossy()))
+    expect_as_modeled(result, rows, :single(recipe_file.parse(recipe.utf8_lossy())))
   }
 }
 

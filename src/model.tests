@@ -1,7 +1,21 @@
 // The report that the rules ask for, worked out the slow way, by trying every span of readings. It
 // shares only plain records with the program, and has to stay that way.
+import printf
 import ./batches { Reading }
 import ./recipes { Phase, Recipe, Temperature }
+
+// A row of the log.
+pub data Row { name: Text, reading: Reading, recipe_cell: Text = "" }
+
+// A recipe in a book, and its lines there.
+pub data Listed { name: Text, beginnings: List<Text>, recipe: Recipe, text: Text }
+
+pub type Recipes = single(Recipe) | book(List<Listed>)
+
+pub type Answer =
+  | report(lines: List<Text>, exit_code: Int)
+  | bad_row(line: Int, words: Text)  // The log is refused by this line, with these words.
+  | empty_day(Text)
 
 data Run { first: Int, last: Int }
 
@@ -10,7 +24,89 @@ pub fn without_layout(report: Str) -> List<Text> {
   report.lines().filter(line => not line.is_empty()).map(line => line.words().list().join(" "))
 }
 
-pub fn model_passes(readings: [Reading], recipe: Recipe) -> Bool {
+// What the whole command answers. A batch is shown if any of its times has the day written in it.
+pub fn model_answer(rows: [Row], recipes: Recipes, day: Str?) -> Answer {
+  if recipes is :book(_) and first_disagreement(rows) is some(refusal) { return refusal }
+
+  var lines = List<Text>(), outcomes = List<(Text, Bool)>()
+  for name in batch_names(rows) {
+    own = rows.filter(row => row.name.equals_no_case_ascii(name))
+    (listed, why) = choose(own, recipes) else return :bad_row(own[0].reading.line, name)
+    readings = own.map(row => row.reading)
+    if day is some(date) and not readings.any(reading => reading.time_text.contains(date)) {
+      continue
+    }
+
+    var section = model_section(printf.replace_control_chars(name), readings, listed.recipe)
+    if recipes is :book(_) { section.insert(1, "recipe {listed.name} ({why})") }
+    lines.append(section)
+    outcomes.push((listed.name, model_passes(readings, listed.recipe)))
+  }
+
+  if day is some(date) and outcomes.is_empty() { return :empty_day(date) }
+  if recipes is :book(book) {
+    for listed in book {
+      own = outcomes.filter(outcome => outcome.0 == listed.name).map(outcome => outcome.1)
+      if not own.is_empty() { lines.push(total(own, " of {listed.name}")) }
+    }
+  }
+
+  passes = outcomes.map(outcome => outcome.1)
+  lines.push(total(passes, day.map(date => " on {date}") else ""))
+  :report(lines, if passes.all(pass => pass) { 0 } else { 1 })
+}
+
+fn batch_names(rows: [Row]) -> List<Text> {
+  var names = List<Text>()
+  for row in rows {
+    if not names.any(name => name.equals_no_case_ascii(row.name)) { names.push(row.name) }
+  }
+
+  names
+}
+
+// Refuses the first row that names a different recipe from an earlier row of its batch.
+fn first_disagreement(rows: [Row]) -> Answer? {
+  naming = rows.filter(row => row.recipe_cell != "")
+  for row in naming {
+    first = naming.filter(other => other.name.equals_no_case_ascii(row.name))[0]
+    if not first.recipe_cell.equals_no_case_ascii(row.recipe_cell) {
+      return :bad_row(row.reading.line, "on line {first.reading.line}\n")
+    }
+  }
+
+  none
+}
+
+// A batch's recipe, and why. In a book, that's the first that its rows name, or else the one with
+// the longest beginning that its name has.
+fn choose(rows: [Row], recipes: Recipes) -> (Listed, Text)? {
+  book = match recipes {
+    :single(recipe) => return (Listed { name: "", beginnings: [], recipe, text: "" }, "")
+    :book(pages) => pages
+  }
+
+  if rows.first_where(row => row.recipe_cell != "") is some(row) {
+    listed = try book.first_where(page => page.name.equals_no_case_ascii(row.recipe_cell))
+    return (listed, "named on line {row.reading.line}")
+  }
+
+  name = letters(rows[0].name)
+  matches = book
+    .flat_map(page => page.beginnings.map(beginning => (page, beginning)))
+    .filter(((_, beginning)) => name.starts_with(letters(beginning)))
+  (listed, longest) = try matches.max_by(((_, beginning)) => beginning.size)
+  (listed, "batch name begins with {longest}")
+}
+
+fn letters(name: Str) -> Text { name.replace("ı", "i").replace("İ", "i").lower_ascii() }
+
+fn total(passes: [Bool], label: Str) -> Text {
+  batches = passes.size.with_noun("batch", "batches")
+  "{batches}{label}: {passes.count(pass => pass)} passed, {passes.count(pass => not pass)} failed"
+}
+
+fn model_passes(readings: [Reading], recipe: Recipe) -> Bool {
   melts = holds(readings, recipe.melt, recipe.max_gap)
   cools = following(melts, holds(readings, recipe.cool, recipe.max_gap))
   warms = following(cools, holds(readings, recipe.warm, recipe.max_gap))
