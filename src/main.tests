@@ -30,12 +30,6 @@ fn with_tool(scene: fn()) {
   scenarios.run(main, autostart: false, files: [("recipe", recipe_text), ("log", good_log)], scene)
 }
 
-fn headlines(result: CommandResult) -> List<Text> {
-  result.stdout.lines()
-    .filter(line => not line.is_empty() and not line.starts_with(" "))
-    .map(line => "{line}")
-}
-
 fn refused(message: Str) -> CommandResult {
   CommandResult { exit_code: 2, stderr: "temper: {message}\n" }
 }
@@ -44,7 +38,7 @@ test "a log that passes exits with 0, from a file or from standard input" with s
   with_tool(() => {
     result = run_command("recipe log")
     expect result.exit_code == 0 and result.stderr == ""
-    expect headlines(result) == ["PASS  a", "1 batch: 1 passed, 0 failed"]
+    expect outline(result) == ["PASS  a", "1 batch: 1 passed, 0 failed"]
     expect run_command("recipe -", input: good_log) == result
   })
 }
@@ -53,7 +47,7 @@ test "one failed batch exits with 1, and the others are still judged" with scena
   with_tool(() => {
     result = run_command("recipe -", input: "{good_log}\nb,2027-01-06 09:00,46")
     expect result.exit_code == 1
-    expect headlines(result) == ["PASS  a", "FAIL  b", "2 batches: 1 passed, 1 failed"]
+    expect outline(result) == ["PASS  a", "FAIL  b", "2 batches: 1 passed, 1 failed"]
   })
 }
 
@@ -61,7 +55,7 @@ test "a name that only looks the same doesn't hide an overheating from its batch
   name = each("\u{feff}dark 2", "dark 2\u{200b}", "dark\u{a0}2")
   log = "{good_log.replace("\na,", "\ndark 2,")}\n{name},2027-01-06 09:06,40"
   with_tool(() => {
-    expect headlines(run_command("recipe -", input: log))
+    expect outline(run_command("recipe -", input: log))
       == ["FAIL  dark 2", "1 batch: 0 passed, 1 failed"]
   })
 }
@@ -133,55 +127,51 @@ test "in any file, the first line with a byte that isn't UTF-8 is named" (
   })
 }
 
-const dark_recipe = """
+const long_holds_recipe = """
   melt 45 to 50 for 3m
   cool 27 to 28 for 3m
   warm 31 to 32 for 2m
   ceiling 32.5
   """
 
-const dark_pass = "46 46 46 46 27.5 27.5 27.5 27.5 31.5 31.5 31.5"
+const good_long_holds = "46 46 46 46 27.5 27.5 27.5 27.5 31.5 31.5 31.5"
 
-// Makes a log with a reading each minute, and one note, at the given minute.
-fn log_of(temperatures: Str, noted_minute: Size = 0, note: Str = "") -> Text {
-  var log = "batch,time,temperature,note\n"
-  for minute, degrees in temperatures.words().list() {
-    cell = if minute == noted_minute { note } else { "" }
-    log.add("a,2027-01-06 09:{minute.zero_pad(2)},{degrees},{cell}\n")
-  }
-
-  log
+// A log of a batch that passes, with a note at the given minute.
+fn noted_log(minute: Size, note: Str) -> Text {
+  var notes = [""[..]; 11]
+  notes[minute] = note
+  "batch,time,temperature,note\n" + rows_of("a", good_long_holds, notes)
 }
 
-fn check_files(recipe: Str, log: Str) -> CommandResult {
+fn check_files(recipe: [u8], log: [u8], day: Str? = none) -> CommandResult {
   write_file("recipe", recipe)
   write_file("log", log)
-  run_command("recipe log")
+  run_command(day.map(date => "--day {date} recipe log") else "recipe log")
 }
 
 test "a quoted cell with a line break is refused, even if it's a real note" with scenarios {
   (minute, note, line) =
     each((10, "\"stirred\na,9:11,40,bowl 6\"", 12), (1, "\"new beans\nsmell fine\"", 3))
   with_tool(() => {
-    expect check_files(dark_recipe, log_of(dark_pass, minute, note))
+    expect check_files(long_holds_recipe, noted_log(minute, note))
       == refused("log, line {line}: a quote isn't closed here, and a cell has to stay on one line")
   })
 }
 
 test "a quoted note on one line, comments and CRLF don't change the report" with scenarios {
-  recipe = "{dark_recipe}\n".replace("\n", " # checked\r\n")
-  log = log_of(dark_pass, 1, `"stirred, scraped, moved to the 6"" bowl"`).replace("\n", "\r\n")
+  recipe = "{long_holds_recipe}\n".replace("\n", " # checked\r\n")
+  log = noted_log(1, `"stirred, scraped, moved to the 6"" bowl"`).replace("\n", "\r\n")
   with_tool(() => {
     result = check_files(recipe, log)
-    expect result.exit_code == 0 and result == check_files(dark_recipe, log_of(dark_pass))
+    expect result.exit_code == 0 and result == check_files(long_holds_recipe, noted_log(1, ""))
   })
 }
 
 test "a short warm hold isn't blamed on the order, though the batch cooled through that band"
     with scenarios {
-  log = log_of("46 46 46 46 38 32 31.5 31 29 27.5 27.5 27.5 27.5 31.5 31.5")
+  log = header + rows_of("a", "46 46 46 46 38 32 31.5 31 29 27.5 27.5 27.5 27.5 31.5 31.5")
   with_tool(() => {
-    result = check_files(dark_recipe, log)
+    result = check_files(long_holds_recipe, log)
     expect result.exit_code == 1
     expect result.stdout.lines()[7..11] == [
       "  warm     FAILED  never held at 31 to 32 for 2m without a break after the cool hold",
@@ -193,9 +183,9 @@ test "a short warm hold isn't blamed on the order, though the batch cooled throu
 }
 
 test "a cool hold that only came before the melt hold is missing after it" with scenarios {
-  log = log_of("27.5 27.5 27.5 27.5 46 46 46 46 31.5 31.5 31.5")
+  log = header + rows_of("a", "27.5 27.5 27.5 27.5 46 46 46 46 31.5 31.5 31.5")
   with_tool(() => {
-    result = check_files(dark_recipe, log)
+    result = check_files(long_holds_recipe, log)
     expect result.exit_code == 1
     expect result.stdout.lines()[4..7] == [
       "  cool     FAILED  never held at 27 to 28 for 3m without a break after the melt hold",
@@ -207,31 +197,42 @@ test "a cool hold that only came before the melt hold is missing after it" with 
 
 test "a lone CR can't let a comment swallow the max-gap line" with scenarios {
   with_tool(() => {
-    expect check_files("{dark_recipe} # dark\rmax-gap 30s\n", log_of(dark_pass))
-      == refused("recipe, line 4: U+000D could hide a line here: end each line with LF or CR LF")
+    expect check_files(
+      "{long_holds_recipe} # dark\rmax-gap 30s\n",
+      header + rows_of("a", good_long_holds),
+    ) == refused("recipe, line 4: U+000D could hide a line here: end each line with LF or CR LF")
   })
 }
 
 test "a ceiling below the whole cool band is refused, but one at its lower end isn't"
     with scenarios {
   with_tool(() => {
-    expect check_files(dark_recipe.replace("27 to 28", "80 to 82"), log_of(dark_pass))
-      == refused("recipe, line 4: the ceiling is below the whole cool band, so no batch could pass")
+    expect check_files(
+      long_holds_recipe.replace("27 to 28", "80 to 82"),
+      header + rows_of("a", good_long_holds),
+    ) == refused("recipe, line 4: the ceiling is below the whole cool band, so no batch could pass")
 
-    log = log_of(dark_pass.replace("27.5", "32.5"))
-    result = check_files(dark_recipe.replace("27 to 28", "32.5 to 33"), log)
-    expect result.exit_code == 0 and headlines(result) == ["PASS  a", "1 batch: 1 passed, 0 failed"]
+    log = header + rows_of("a", good_long_holds.replace("27.5", "32.5"))
+    result = check_files(long_holds_recipe.replace("27 to 28", "32.5 to 33"), log)
+    expect result.exit_code == 0 and outline(result) == ["PASS  a", "1 batch: 1 passed, 0 failed"]
   })
 }
 
 test "a ceiling above the melt band is refused, but one at its top isn't" with scenarios {
   ceiling = each("90.5", "325", "50.000001")
   with_tool(() => {
-    expect check_files(dark_recipe.replace("32.5", ceiling), log_of("{dark_pass} 48")) == refused(
-      "recipe, line 4: the ceiling is above the whole melt band, so a batch could melt again and pass"
+    expect check_files(
+      long_holds_recipe.replace("32.5", ceiling),
+      header + rows_of("a", "{good_long_holds} 48"),
     )
+      == refused(
+        "recipe, line 4: the ceiling is above the whole melt band, so a batch could melt again and pass"
+      )
 
-    expect check_files(dark_recipe.replace("32.5", "50"), log_of(dark_pass)).exit_code == 0
+    expect check_files(
+      long_holds_recipe.replace("32.5", "50"),
+      header + rows_of("a", good_long_holds),
+    ).exit_code == 0
   })
 }
 
@@ -268,13 +269,23 @@ fn outline(result: CommandResult) -> List<Text> {
     .map(line => "{line}")
 }
 
-// Makes a batch's rows, with a reading every `step` minutes. If there are `recipes`, each row ends
-// with one of them.
-fn rows_of(name: Str, temperatures: Str, recipes: [Str] = [], step: Size = 1) -> Text {
-  var rows = ""
+// Makes a batch's rows, with a reading at `start` and after each `step`. If there are `last_cells`,
+// each row ends with one of them. A time has seconds only if it has a `zone`.
+fn rows_of(
+  name: Str,
+  temperatures: Str,
+  last_cells: [Str] = [],
+  start: Str = "2027-01-06 09:00",
+  step: Duration = 1m,
+  zone: Str = "",
+) -> Text {
+  var at = time.parse("{start}:00Z") else panic("not a time"), rows = ""
   for index, degrees in temperatures.words().list() {
-    cell: Text = if recipes.is_empty() { "" } else { ",{recipes[index]}" }
-    rows.add("{name},2027-01-06 09:{(index * step).zero_pad(2)},{degrees}{cell}\n")
+    written = "{at}"
+    time_text: Text = if zone == "" { written[..16].replace("T", " ") } else { written[..19] }
+    cell: Text = if last_cells.is_empty() { "" } else { ",{last_cells[index]}" }
+    rows.add("{name},{time_text}{zone},{degrees}{cell}\n")
+    at += step
   }
 
   rows
@@ -364,7 +375,7 @@ test "one row names a recipe for its whole batch, and outranks the batch's name"
 
 test "the longest beginning wins, and its recipe's max-gap touches no other" with scenarios {
   readings = "46 47 27.5 27.4 31 31"
-  log = header + rows_of("Dark-Milk-3", readings, step: 2) + rows_of("dark-3", readings, step: 2)
+  log = header + rows_of("Dark-Milk-3", readings, step: 2m) + rows_of("dark-3", readings, step: 2m)
   with_tool(() => {
     result = check_files(day_book, log)
     expect result.exit_code == 1 and result.stdout.contains("since line 2 (max-gap is 1m)")
@@ -496,34 +507,14 @@ test "a # that could be a name or a comment refuses the book" with scenarios {
   })
 }
 
-// Makes a batch's rows, with a reading each minute from `start`, and `zone` after each time.
-fn rows_from(start: Str, name: Str, temperatures: Str, zone: Str = "") -> Text {
-  var at = time.parse("{start}:00Z") else panic("not a time"), rows = ""
-  for degrees in temperatures.words() {
-    written = "{at}"
-    time_text: Text = if zone == "" { written[..16].replace("T", " ") } else { written[..19] }
-    rows.add("{name},{time_text}{zone},{degrees}\n")
-    at += 1m
-  }
-
-  rows
-}
-
-const good_lot = "46 47 27.5 27.4 31.5 31.6"
-const hot_lot = "{good_lot} 33.1"
+const hot_dark = "{good_dark} 33.1"
 
 fn season_log() -> Text {
   header
-    + rows_from("2027-01-05 09:00", "lot-1", hot_lot)
-    + rows_from("2027-01-06 09:00", "lot-2", good_lot)
-    + rows_from("2027-01-07 09:00", "lot-3", good_lot)
-    + rows_from("2027-01-07 14:00", "lot-4", hot_lot)
-}
-
-fn check_day(day: Str, recipe: Str, log: Str) -> CommandResult {
-  write_file("recipe", recipe)
-  write_file("log", log)
-  run_command("--day {day} recipe log")
+    + rows_of("lot-1", hot_dark, start: "2027-01-05 09:00")
+    + rows_of("lot-2", good_dark, start: "2027-01-06 09:00")
+    + rows_of("lot-3", good_dark, start: "2027-01-07 09:00")
+    + rows_of("lot-4", hot_dark, start: "2027-01-07 14:00")
 }
 
 test "one day is reported by the whole log's lines, and other days' failures don't count"
@@ -537,7 +528,7 @@ test "one day is reported by the whole log's lines, and other days' failures don
           line 11  2027-01-06 09:02  27.5  hold begins
           line 12  2027-01-06 09:03  27.4  hold is complete
       warm     ok      held at 31 to 32 for 1m
-          line 13  2027-01-06 09:04  31.5  hold begins
+          line 13  2027-01-06 09:04  31.2  hold begins
           line 14  2027-01-06 09:05  31.6  hold is complete
       ceiling  ok      never above 32.5 after the cool hold
           line 14  2027-01-06 09:05  31.6  highest reading
@@ -546,14 +537,14 @@ test "one day is reported by the whole log's lines, and other days' failures don
     """
 
   with_tool(() => {
-    expect check_day("2027-01-06", recipe_text, season_log())
+    expect check_files(recipe_text, season_log(), day: "2027-01-06")
       == CommandResult { exit_code: 0, stdout: "{report}\n" }
   })
 }
 
 test "a failure on the day exits with 1, and without a day every batch counts" with scenarios {
   with_tool(() => {
-    day = check_day("2027-01-07", recipe_text, season_log())
+    day = check_files(recipe_text, season_log(), day: "2027-01-07")
     expect day.exit_code == 1 and day.stdout.contains("line 27  2027-01-07 14:06  33.1  too hot")
     expect outline(day)
       == ["PASS  lot-3", "FAIL  lot-4", "2 batches on 2027-01-07: 1 passed, 1 failed"]
@@ -572,10 +563,10 @@ test "a failure on the day exits with 1, and without a day every batch counts" w
 
 test "a recipe that only other days use has no total" with scenarios {
   log = header
-    + rows_from("2027-01-05 09:00", "dark-milk-1", good_lot)
-    + rows_from("2027-01-05 11:00", "dark-2", hot_lot)
-    + rows_from("2027-01-06 09:00", "milk-3", good_milk)
-    + rows_from("2027-01-06 11:00", "dark-4", good_lot)
+    + rows_of("dark-milk-1", good_dark, start: "2027-01-05 09:00")
+    + rows_of("dark-2", hot_dark, start: "2027-01-05 11:00")
+    + rows_of("milk-3", good_milk, start: "2027-01-06 09:00")
+    + rows_of("dark-4", good_dark, start: "2027-01-06 11:00")
   with_tool(() => {
     write_file("recipe", day_book)
     result = run_command("--day 2027-01-06 recipe -", input: log)
@@ -594,10 +585,10 @@ test "a recipe that only other days use has no total" with scenarios {
 
 test "a UTC offset doesn't move a batch to another day" with scenarios {
   log = header
-    + rows_from("2027-01-06 00:10", "east", good_lot, "+01:00")
-    + rows_from("2027-01-05 22:10", "west", hot_lot, "-05:00")
+    + rows_of("east", good_dark, start: "2027-01-06 00:10", zone: "+01:00")
+    + rows_of("west", hot_dark, start: "2027-01-05 22:10", zone: "-05:00")
   with_tool(() => {
-    result = check_day("2027-01-06", recipe_text, log)
+    result = check_files(recipe_text, log, day: "2027-01-06")
     expect result.exit_code == 0
     expect outline(result) == ["PASS  east", "1 batch on 2027-01-06: 1 passed, 0 failed"]
   })
@@ -605,12 +596,12 @@ test "a UTC offset doesn't move a batch to another day" with scenarios {
 
 test "a batch that runs past midnight gets its whole verdict on both days" with scenarios {
   // The first has its holds on two days, and the second overheats at 00:00.
-  (start, temperatures, exit_code) = each(("23:57", good_lot, 0), ("23:54", hot_lot, 1))
-  log = header + rows_from("2027-01-05 {start}", "dark-1", temperatures)
+  (start, temperatures, exit_code) = each(("23:57", good_dark, 0), ("23:54", hot_dark, 1))
+  log = header + rows_of("dark-1", temperatures, start: "2027-01-05 {start}")
   recipe = each(recipe_text, day_book)
   day = each("2027-01-05", "2027-01-06")
   with_tool(() => {
-    result = check_day(day, recipe, log)
+    result = check_files(recipe, log, day)
     expect result.exit_code == exit_code
     expect result.stdout == run_command("recipe log").stdout.replace("batch:", "batch on {day}:")
   })
@@ -626,10 +617,10 @@ test "damage from a power cut can't take a reading from its batch" with scenario
   )
 
   log = header
-    + rows_from("2027-01-06 23:54", "dark-43", good_lot)
+    + rows_of("dark-43", good_dark, start: "2027-01-06 23:54")
     + "{name},2027-01-07 00:00,32.9\n"
   with_tool(() => {
-    expect check_day("2027-01-06", recipe_text, log) == refused("log, line 8: {message}")
+    expect check_files(recipe_text, log, day: "2027-01-06") == refused("log, line 8: {message}")
   })
 }
 
@@ -668,7 +659,7 @@ test "a row may name its recipe in Turkish capitals" with scenarios {
 test "a day with no readings is refused by name" with scenarios {
   recipe = each(recipe_text, "recipe Dark\nbatches lot-\n{recipe_text}")
   with_tool(() => {
-    expect check_day("2027-01-16", recipe, season_log())
+    expect check_files(recipe, season_log(), day: "2027-01-16")
       == refused("log: the log has no readings on 2027-01-16")
   })
 }
@@ -706,11 +697,11 @@ test "a fault on another day refuses the log, as it does without a day" with sce
     (day_book, "ruby-1,2027-01-05 09:01,46,"),
   )
 
-  today = rows_of("dark-2", good_lot, [""; 6])
+  today = rows_of("dark-2", good_dark, [""; 6])
   log = "{recipe_header}dark-1,2027-01-05 09:00,46,Dark\n{rows}\n{today}"
   day = each("2027-01-06", "2027-01-16")
   with_tool(() => {
-    result = check_day(day, recipe, log)
+    result = check_files(recipe, log, day)
     expect result.exit_code == 2 and result.stderr.starts_with("temper: log, line 3: ")
     expect result == run_command("recipe log")
   })
@@ -809,7 +800,7 @@ test "a day's batch may name the recipe #2 under the heading RECİPE, and fail t
     """
 
   with_tool(() => {
-    expect check_day("2027-01-06", book, log)
+    expect check_files(book, log, day: "2027-01-06")
       == CommandResult { exit_code: 1, stdout: "{report}\n" }
   })
 }
@@ -991,8 +982,8 @@ test "under a book or a single recipe, each day of a season gets the whole repor
   single = first.plan.recipe_lines().join("\n")
   with_tool(
     () => for day in season_days {
-      expect_as_modeled(check_day(day, book_text(book, :left_out), log), rows, :book(book), day)
-      expect_as_modeled(check_day(day, single, log), rows, :single(first.plan.recipe()), day)
+      expect_as_modeled(check_files(book_text(book, :left_out), log, day), rows, :book(book), day)
+      expect_as_modeled(check_files(single, log, day), rows, :single(first.plan.recipe()), day)
     }
   )
 }
@@ -1019,9 +1010,7 @@ fn plain_rows(log: Str) -> List<Row>? {
 
 // The files are either refused, or judged with every line of the log counted.
 fn expect_no_line_lost(recipe: [u8], log: [u8]) {
-  write_file("recipe", recipe)
-  write_file("log", log)
-  result = run_command("recipe log")
+  result = check_files(recipe, log)
   if result.exit_code == 2 {
     expect result.stdout == "" and result.stderr.starts_with("temper: ")
   } else {
