@@ -1,37 +1,22 @@
-// These tests run the real main on a simulated machine.
+// The command line and the exit codes. The whole command's other tests are in command/, by subject.
 import random
 import time
 import server/scenarios { CommandResult, run_command, write_file }
 import ./batches { Reading }
-import ./model { Recipes, Row, model_answer, without_layout }
+import ./command/helpers {
+  check_files, dark_milk_book, day_book, expect_as_modeled, good_dark, good_dark_milk, good_log,
+  good_long_holds, good_milk, header, hot_dark, hot_dark_milk, long_holds_recipe, outline,
+  recipe_header, recipe_text, refused, rows_of,
+}
+import ./model { Row }
+import ./recipe_file
 import ./recipes { Temperature }
 import ./seasons { Lots, Page, Stem, book_rows, book_text, listed_pages, log_text, season_days }
 import ./trials { Edit, MaxGap, Plan, edited_batch }
-import ./recipe_file
 
-const recipe_text = """
-  melt 45 to 50 for 1m
-  cool 27 to 28 for 1m
-  warm 31 to 32 for 1m
-  ceiling 32.5
-  """
-
-const good_log = """
-  batch,time,temperature
-  a,2027-01-06 09:00,46
-  a,2027-01-06 09:01,46
-  a,2027-01-06 09:02,27
-  a,2027-01-06 09:03,27
-  a,2027-01-06 09:04,31
-  a,2027-01-06 09:05,31
-  """
-
-fn with_tool(scene: fn()) {
+// Runs a scene on a simulated machine, which has the real main, a recipe and a log that passes.
+pub fn with_tool(scene: fn()) {
   scenarios.run(main, autostart: false, files: [("recipe", recipe_text), ("log", good_log)], scene)
-}
-
-fn refused(message: Str) -> CommandResult {
-  CommandResult { exit_code: 2, stderr: "temper: {message}\n" }
 }
 
 test "a log that passes exits with 0, from a file or from standard input" with scenarios {
@@ -127,26 +112,11 @@ test "in any file, the first line with a byte that isn't UTF-8 is named" (
   })
 }
 
-const long_holds_recipe = """
-  melt 45 to 50 for 3m
-  cool 27 to 28 for 3m
-  warm 31 to 32 for 2m
-  ceiling 32.5
-  """
-
-const good_long_holds = "46 46 46 46 27.5 27.5 27.5 27.5 31.5 31.5 31.5"
-
 // A log of a batch that passes, with a note at the given minute.
 fn noted_log(minute: Size, note: Str) -> Text {
   var notes = [""[..]; 11]
   notes[minute] = note
   "batch,time,temperature,note\n" + rows_of("a", good_long_holds, notes)
-}
-
-fn check_files(recipe: [u8], log: [u8], day: Str? = none) -> CommandResult {
-  write_file("recipe", recipe)
-  write_file("log", log)
-  run_command(day.map(date => "--day {date} recipe log") else "recipe log")
 }
 
 test "a quoted cell with a line break is refused, even if it's a real note" with scenarios {
@@ -235,66 +205,6 @@ test "a ceiling above the melt band is refused, but one at its top isn't" with s
     ).exit_code == 0
   })
 }
-
-const day_book = """
-  max-gap 2m  # the logger's
-
-  recipe Dark
-  batches dark-, 70%
-  melt 45 to 50 for 1m
-  cool 27 to 28 for 1m
-  warm 31 to 32 for 1m
-  ceiling 32.5
-
-  recipe Dark milk
-  batches dark-milk-
-  melt 45 to 50 for 1m
-  cool 27 to 28 for 1m
-  warm 30 to 31 for 1m
-  ceiling 31.5
-  max-gap 1m
-
-  recipe Milk
-  batches milk-
-  melt 40 to 45 for 1m
-  cool 26 to 27 for 1m
-  warm 29 to 30 for 1m
-  ceiling 30.5
-  """
-
-// Leaves out the findings, but not the line that says which recipe was used.
-fn outline(result: CommandResult) -> List<Text> {
-  result.stdout.lines()
-    .filter(line => line.starts_with("  recipe") or not (line.is_empty() or line.starts_with(" ")))
-    .map(line => "{line}")
-}
-
-// Makes a batch's rows, with a reading at `start` and after each `step`. If there are `last_cells`,
-// each row ends with one of them. A time has seconds only if it has a `zone`.
-fn rows_of(
-  name: Str,
-  temperatures: Str,
-  last_cells: [Str] = [],
-  start: Str = "2027-01-06 09:00",
-  step: Duration = 1m,
-  zone: Str = "",
-) -> Text {
-  var at = time.parse("{start}:00Z") else panic("not a time"), rows = ""
-  for index, degrees in temperatures.words().list() {
-    written = "{at}"
-    time_text: Text = if zone == "" { written[..16].replace("T", " ") } else { written[..19] }
-    cell: Text = if last_cells.is_empty() { "" } else { ",{last_cells[index]}" }
-    rows.add("{name},{time_text}{zone},{degrees}{cell}\n")
-    at += step
-  }
-
-  rows
-}
-
-const header = "batch,time,temperature\n"
-const recipe_header = "batch,time,temperature,recipe\n"
-const good_dark = "46 47 27.5 27.4 31.2 31.6"
-const good_milk = "42 43 26.5 26.4 29.2 29.6"
 
 test "on a mixed day, each batch is judged by the recipe that its name begins with" with scenarios {
   rows = rows_of("milk-1", good_milk)
@@ -453,15 +363,6 @@ test "a recipe's name or a beginning can't forge a line of the report" with scen
   })
 }
 
-// Dark takes what begins with dark-. Dark milk has the lower ceiling, and its list is on line 8.
-fn dark_milk_book(beginnings: Str, name: Str = "Dark milk") -> Text {
-  settings = recipe_text.replace("31 to 32", "30 to 31").replace("32.5", "31.5")
-  "recipe Dark\nbatches dark-\n{recipe_text}\nrecipe {name}\nbatches {beginnings}\n{settings}\n"
-}
-
-const good_dark_milk = "46 47 27.5 27.4 30.4 30.7"
-const hot_dark_milk = "46 47 27.5 27.4 31 31 31.7"  // This would pass as Dark.
-
 test "a # before a digit is part of a name or a beginning, and the list goes on" with scenarios {
   book = dark_milk_book("blend #2, dark-milk-  # not blend #7", "Blend #2  # dark milk")
       .replace("Dark\n", "Dark  # was #old\n")
@@ -506,8 +407,6 @@ test "a # that could be a name or a comment refuses the book" with scenarios {
     )
   })
 }
-
-const hot_dark = "{good_dark} 33.1"
 
 fn season_log() -> Text {
   header
@@ -902,23 +801,6 @@ test "the help mentions books and --day" with scenarios {
     expect run_command("--help").stdout.contains("a book of recipes")
     expect run_command("--help").stdout.contains("--day YYYY-MM-DD")
   })
-}
-
-fn expect_as_modeled(result: CommandResult, rows: [Row], recipes: Recipes, day: Str? = none) {
-  match model_answer(rows, recipes, day) {
-    :report(lines, exit_code) => {
-      expect without_layout(result.stdout) == lines
-      expect result.exit_code == exit_code and result.stderr == ""
-    }
-    :bad_row(line, words) => {
-      expect result.exit_code == 2 and result.stdout == ""
-      expect result.stderr.starts_with("temper: log, line {line}: ")
-      expect result.stderr.contains(words)
-    }
-    :empty_day(date) => {
-      expect result == refused("log: the log has no readings on {date}")
-    }
-  }
 }
 
 test "under any recipe, two interleaved batches get the whole report of a slow model" (
