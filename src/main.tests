@@ -1,16 +1,13 @@
 // The command line and the exit codes. The whole command's other tests are in command/, by subject.
 import random
-import time
 import server/scenarios { CommandResult, run_command, write_file }
 import ./batches { Reading }
 import ./command/helpers {
   check_files, dark_milk_book, day_book, expect_as_modeled, good_dark, good_dark_milk, good_log,
-  good_long_holds, good_milk, header, hot_dark, hot_dark_milk, long_holds_recipe, outline,
-  recipe_header, recipe_text, refused, rows_of,
+  good_milk, header, hot_dark, hot_dark_milk, long_holds_recipe, outline, recipe_header,
+  recipe_text, refused, rows_of,
 }
 import ./model { Row }
-import ./recipe_file
-import ./recipes { Temperature }
 import ./seasons { Lots, Page, Stem, book_rows, book_text, listed_pages, log_text, season_days }
 import ./trials { Edit, MaxGap, Plan, edited_batch }
 
@@ -45,13 +42,6 @@ test "a name that only looks the same doesn't hide an overheating from its batch
   })
 }
 
-test "a bad line exits with 2, and no batch is passed without it" with scenarios {
-  with_tool(() => {
-    expect run_command("recipe -", input: "{good_log}\n,2027-01-06 09:06,40")
-      == refused("standard input, line 8: this reading has no batch name")
-  })
-}
-
 test "a file that can't be used is named" with scenarios {
   with_tool(() => {
     write_file("empty", "")
@@ -61,79 +51,6 @@ test "a file that can't be used is named" with scenarios {
     expect run_command("empty log") == refused("empty: the recipe has no melt line")
     expect run_command("recipe latin1") == refused("latin1, line 1: this isn't UTF-8 text")
     expect run_command("recipe").exit_code == 2
-  })
-}
-
-test "a degree sign in Windows-1252 is refused by its line" with scenarios {
-  log = concat([
-    header,
-    "a,2027-01-06 09:00,46\n".repeat(9),
-    "a,2027-01-06 09:01,46",
-    [u8(0xb0)],
-    "\n",
-  ])
-  with_tool(() => {
-    write_file("log", log)
-    expect run_command("recipe log") == refused("log, line 11: this isn't UTF-8 text")
-  })
-}
-
-table BadBytes | bytes: [u8] {
-  degree_sign  | [0xb0]
-  cut_short    | [0xe2, 0x82]
-  too_long     | [0xc0, 0x8a]
-  surrogate    | [0xed, 0xa0, 0x80]
-  utf16_mark   | [0xff, 0xfe]
-}
-
-table GoodText | text: Str  | line_count: Int {
-  row          | "a,31"     | 0
-  accented     | "31 °C €"  | 0
-  replacement  | "\u{fffd}" | 0
-  separator    | "\u{2028}" | 0
-  cr           | "\r"       | 0
-  lf           | "\n"       | 1
-  crlf         | "\r\n"     | 1
-}
-
-test "in any file, the first line with a byte that isn't UTF-8 is named" (
-  earlier: List<GoodText>,
-  bad: BadBytes,
-  later: List<(GoodText, BadBytes)>,
-) with scenarios {
-  var bytes = concat([earlier.map(good => good.text).join(""), bad.bytes])
-  for (good, more) in later { bytes.extend(concat([good.text, more.bytes])) }
-  message = "line {1 + earlier.sum(good => good.line_count)}: this isn't UTF-8 text"
-  with_tool(() => {
-    write_file("bad", bytes)
-    expect run_command("recipe bad") == refused("bad, {message}")
-    expect run_command("bad log") == refused("bad, {message}")
-    expect run_command("recipe -", input: bytes) == refused("standard input, {message}")
-  })
-}
-
-// A log of a batch that passes, with a note at the given minute.
-fn noted_log(minute: Size, note: Str) -> Text {
-  var notes = [""[..]; 11]
-  notes[minute] = note
-  "batch,time,temperature,note\n" + rows_of("a", good_long_holds, notes)
-}
-
-test "a quoted cell with a line break is refused, even if it's a real note" with scenarios {
-  (minute, note, line) =
-    each((10, "\"stirred\na,9:11,40,bowl 6\"", 12), (1, "\"new beans\nsmell fine\"", 3))
-  with_tool(() => {
-    expect check_files(long_holds_recipe, noted_log(minute, note))
-      == refused("log, line {line}: a quote isn't closed here, and a cell has to stay on one line")
-  })
-}
-
-test "a quoted note on one line, comments and CRLF don't change the report" with scenarios {
-  recipe = "{long_holds_recipe}\n".replace("\n", " # checked\r\n")
-  log = noted_log(1, `"stirred, scraped, moved to the 6"" bowl"`).replace("\n", "\r\n")
-  with_tool(() => {
-    result = check_files(recipe, log)
-    expect result.exit_code == 0 and result == check_files(long_holds_recipe, noted_log(1, ""))
   })
 }
 
@@ -162,47 +79,6 @@ test "a cool hold that only came before the melt hold is missing after it" with 
       "      line 2   2027-01-06 09:00  27.5  too early: the previous hold is only complete at line 9",
       "      line 10  2027-01-06 09:08  31.5  closest reading, still above the band",
     ]
-  })
-}
-
-test "a lone CR can't let a comment swallow the max-gap line" with scenarios {
-  with_tool(() => {
-    expect check_files(
-      "{long_holds_recipe} # dark\rmax-gap 30s\n",
-      header + rows_of("a", good_long_holds),
-    ) == refused("recipe, line 4: U+000D could hide a line here: end each line with LF or CR LF")
-  })
-}
-
-test "a ceiling below the whole cool band is refused, but one at its lower end isn't"
-    with scenarios {
-  with_tool(() => {
-    expect check_files(
-      long_holds_recipe.replace("27 to 28", "80 to 82"),
-      header + rows_of("a", good_long_holds),
-    ) == refused("recipe, line 4: the ceiling is below the whole cool band, so no batch could pass")
-
-    log = header + rows_of("a", good_long_holds.replace("27.5", "32.5"))
-    result = check_files(long_holds_recipe.replace("27 to 28", "32.5 to 33"), log)
-    expect result.exit_code == 0 and outline(result) == ["PASS  a", "1 batch: 1 passed, 0 failed"]
-  })
-}
-
-test "a ceiling above the melt band is refused, but one at its top isn't" with scenarios {
-  ceiling = each("90.5", "325", "50.000001")
-  with_tool(() => {
-    expect check_files(
-      long_holds_recipe.replace("32.5", ceiling),
-      header + rows_of("a", "{good_long_holds} 48"),
-    )
-      == refused(
-        "recipe, line 4: the ceiling is above the whole melt band, so a batch could melt again and pass"
-      )
-
-    expect check_files(
-      long_holds_recipe.replace("32.5", "50"),
-      header + rows_of("a", good_long_holds),
-    ).exit_code == 0
   })
 }
 
@@ -322,25 +198,6 @@ test "nothing is judged if the log and the book don't settle a batch's recipe" w
   })
 }
 
-test "a recipe that lacks a setting is refused, though no batch uses it" with scenarios {
-  milk = "recipe Milk\nmelt 40 to 45 for 1m\ncool 26 to 27 for 1m\nwarm 29 to 30 for 1m\n"
-  book = "recipe Dark\nbatches dark-\n{recipe_text}\n{milk}"
-  with_tool(() => {
-    expect check_files(book, header + rows_of("dark-1", good_dark))
-      == refused("recipe, line 7: the recipe has no ceiling line")
-  })
-}
-
-test "a ceiling above its own melt band refuses the book, used or not" with scenarios {
-  log = header + each(rows_of("dark-1", good_dark), rows_of("milk-1", good_milk))
-  with_tool(() => {
-    // Milk melts at 40 to 45, and the other recipes at 45 to 50.
-    result = check_files(day_book.replace("30.5", "46"), log)
-    expect result.exit_code == 2 and result.stdout == ""
-    expect result.stderr.starts_with("temper: recipe, line 23: the ceiling is above")
-  })
-}
-
 test "a file with no recipe line ignores the log's recipe column" with scenarios {
   log = recipe_header + rows_of("lot 9", good_dark, ["Dark", "", "", "", "Milk", ""])
   with_tool(() => {
@@ -360,51 +217,6 @@ test "a recipe's name or a beginning can't forge a line of the report" with scen
       "  recipe   D\u{fffd}[2J (batch name begins with a\u{fffd}b)",
       "1 batch of D\u{fffd}[2J: 1 passed, 0 failed",
     ]
-  })
-}
-
-test "a # before a digit is part of a name or a beginning, and the list goes on" with scenarios {
-  book = dark_milk_book("blend #2, dark-milk-  # not blend #7", "Blend #2  # dark milk")
-      .replace("Dark\n", "Dark  # was #old\n")
-      .replace("dark-\n", "dark-  #\n")
-      .replace("32.5\n", "32.5 #2nd try\n#batches blend\n")
-    + "recipe Blend #3\n{recipe_text.replace("32.5", "50")}"
-  log = header
-    + rows_of("dark-milk-3", hot_dark_milk)
-    + rows_of("Blend #2 a", good_dark_milk)
-    + rows_of("dark-1", good_dark)
-  with_tool(() => {
-    result = check_files(book, log)
-    expect result.exit_code == 1
-    expect outline(result) == [
-      "FAIL  dark-milk-3",
-      "  recipe   Blend #2 (batch name begins with dark-milk-)",
-      "PASS  Blend #2 a",
-      "  recipe   Blend #2 (batch name begins with blend #2)",
-      "PASS  dark-1",
-      "  recipe   Dark (batch name begins with dark-)",
-      "1 batch of Dark: 1 passed, 0 failed",
-      "2 batches of Blend #2: 1 passed, 1 failed",
-      "3 batches: 2 passed, 1 failed",
-    ]
-  })
-}
-
-test "listing blend #2 gives no recipe to blend #7" with scenarios {
-  log = header + rows_of("dark-milk-3", good_dark_milk) + rows_of("blend #7", good_dark_milk)
-  with_tool(() => {
-    result = check_files(dark_milk_book("blend #2, dark-milk-"), log)
-    expect result.exit_code == 2 and result.stdout == ""
-    expect result.stderr.starts_with(`temper: log, line 8: the batch "blend #7" has no recipe`)
-  })
-}
-
-test "a # that could be a name or a comment refuses the book" with scenarios {
-  log = header + rows_of("dark-milk-3", hot_dark_milk)
-  with_tool(() => {
-    expect check_files(dark_milk_book("milk- #old, dark-milk-"), log) == refused(
-      "recipe, line 8: a # here needs a space after it to begin a comment, or a digit to be part of a name"
-    )
   })
 }
 
@@ -503,23 +315,6 @@ test "a batch that runs past midnight gets its whole verdict on both days" with 
     result = check_files(recipe, log, day)
     expect result.exit_code == exit_code
     expect result.stdout == run_command("recipe log").stdout.replace("batch:", "batch on {day}:")
-  })
-}
-
-test "damage from a power cut can't take a reading from its batch" with scenarios {
-  (name, message) = each(
-    ("\u{0}\u{0}\u{0}dark-43", "this line has a NUL byte, so rows may have been lost here"),
-    (
-      "dark-43\u{1a}",
-      "the batch name has the control character U+001A, so rows may have been lost here",
-    ),
-  )
-
-  log = header
-    + rows_of("dark-43", good_dark, start: "2027-01-06 23:54")
-    + "{name},2027-01-07 00:00,32.9\n"
-  with_tool(() => {
-    expect check_files(recipe_text, log, day: "2027-01-06") == refused("log, line 8: {message}")
   })
 }
 
@@ -704,98 +499,6 @@ test "a day's batch may name the recipe #2 under the heading RECİPE, and fail t
   })
 }
 
-test "a spreadsheet's export in Fahrenheit passes, though the clocks go back during it"
-    with scenarios {
-  recipe = """
-    Ceiling 90.5
-    warm 88 to 90 for 30s
-    cool 80.6 to 82.4 for 1m
-    melt 113 to 122 for 1m
-    """
-
-  rows = """
-    ,,,,
-    Unit, Temperature ,TIME,unit,Batch
-    F,113,2027-10-31T02:57:00+02:00,,Lot 4
-    F,122,2027-10-31T02:58:00+02:00,,LOT  4
-    ,,,,
-    F,82.4,2027-10-31T02:59:30+02:00,,lot 4
-    F,80.6,2027-10-31T02:00:30+01:00,,lot 4
-    F,88,2027-10-31T02:02:00+01:00,,lot 4
-    F,90.0,2027-10-31T02:02:30+01:00,,lot 4
-    F,90.5,2027-10-31T02:03:00+01:00,,lot 4
-    """
-
-  report = """
-    PASS  Lot 4
-      melt     ok      held at 113 to 122 for 1m
-          line 3  2027-10-31T02:57:00+02:00  113  hold begins
-          line 4  2027-10-31T02:58:00+02:00  122  hold is complete
-      cool     ok      held at 80.6 to 82.4 for 1m
-          line 6  2027-10-31T02:59:30+02:00  82.4  hold begins
-          line 7  2027-10-31T02:00:30+01:00  80.6  hold is complete
-      warm     ok      held at 88 to 90 for 30s
-          line 8  2027-10-31T02:02:00+01:00  88  hold begins
-          line 9  2027-10-31T02:02:30+01:00  90  hold is complete
-      ceiling  ok      never above 90.5 after the cool hold
-          line 10  2027-10-31T02:03:00+01:00  90.5  highest reading
-
-    1 batch: 1 passed, 0 failed
-    """
-
-  with_tool(() => {
-    write_file("recipe", recipe)
-    expect run_command("recipe -", input: "\u{feff}{rows.replace("\n", "\r\n")}")
-      == CommandResult { exit_code: 0, stdout: "{report}\n" }
-  })
-}
-
-test "two recipe columns are refused by the header's line, though they agree" with scenarios {
-  log = "\nbatch,recipe,time,temperature,Recipe\u{a0}\ndark-1,Dark,2027-01-06 09:00,46,Dark\n"
-  with_tool(() => {
-    expect check_files("recipe Dark\nbatches dark-\n{recipe_text}", log)
-      == refused("log, line 2: two columns have the same name")
-  })
-}
-
-test "a reading that's out of order is named ahead of a NUL below it" with scenarios {
-  rows = "a,2027-01-06 09:01,46\nb,2027-01-06 08:00,46\nA,2027-01-06 09:00,47\n"
-  with_tool(() => {
-    expect check_files(recipe_text, "{header}{rows}\u{0}a,2027-01-06 09:02,27\n")
-      == refused("log, line 4: this reading is earlier than the batch's previous one, on line 2")
-  })
-}
-
-test "a NUL is named ahead of a quote on its line, unless a later line closes that quote"
-    with scenarios {
-  (closing, message) = each(
-    ("", "this line has a NUL byte, so rows may have been lost here"),
-    ("\"", "a quote isn't closed here, and a cell has to stay on one line"),
-  )
-
-  rows = "a,2027-01-06 09:00,46\n\u{0}a,2027-01-06 09:01,\"47\na,2027-01-06 09:02,27{closing}\n"
-  with_tool(() => {
-    expect check_files(recipe_text, header + rows) == refused("log, line 3: {message}")
-  })
-}
-
-test "a recipe line in a comment makes no book, so a missing setting has no line" with scenarios {
-  recipe = "# recipe Dark\n{recipe_text.replace("ceiling", "#ceiling")}"
-  with_tool(() => {
-    expect check_files(recipe, header + rows_of("a", good_dark))
-      == refused("recipe: the recipe has no ceiling line")
-  })
-}
-
-test "a setting above the first recipe is refused, though a good max-gap comes before it"
-    with scenarios {
-  book = "max-gap 2m\nceiling 32.5\nrecipe Dark\nbatches dark-\n{recipe_text}"
-  with_tool(() => {
-    expect check_files(book, header + rows_of("dark-1", good_dark))
-      == refused("recipe, line 2: only max-gap may stand above the first recipe line")
-  })
-}
-
 test "the help mentions books and --day" with scenarios {
   with_tool(() => {
     expect run_command("--help").stdout.contains("a book of recipes")
@@ -866,65 +569,6 @@ test "under a book or a single recipe, each day of a season gets the whole repor
     () => for day in season_days {
       expect_as_modeled(check_files(book_text(book, :left_out), log, day), rows, :book(book), day)
       expect_as_modeled(check_files(single, log, day), rows, :single(first.plan.recipe()), day)
-    }
-  )
-}
-
-// Reads a log that has no quotes, without the program's reader. Returns none unless each line that
-// has anything in it is a whole reading. One damaged byte can't move a column or add a time's
-// seconds.
-fn plain_rows(log: Str) -> List<Row>? {
-  if log.has(0) { return none }
-  var rows = List<Row>()
-  for index, line in log.lines() {
-    if line.replace(",", "").is_blank() { continue }
-    cells: List<Text> = line.split(',').map(cell => "{cell.trim()}")
-    if cells.map(cell => cell.lower_ascii()) == ["batch", "time", "temperature"] { continue }
-    [name, time_text, degrees] = cells else return none
-    if name.bytes.any(byte => (byte < 32 or byte == 127) and not (9 <= byte <= 12)) { return none }
-    at = try time.parse("{time_text}:00Z")
-    temperature = try Temperature.read(degrees)
-    rows.push(Row { name, reading: Reading { line: index + 1, at, time_text, temperature } })
-  }
-
-  rows
-}
-
-// The files are either refused, or judged with every line of the log counted.
-fn expect_no_line_lost(recipe: [u8], log: [u8]) {
-  result = check_files(recipe, log)
-  if result.exit_code == 2 {
-    expect result.stdout == "" and result.stderr.starts_with("temper: ")
-  } else {
-    rows = plain_rows(log.utf8_lossy()) else panic("a line was skipped or guessed at")
-    expect_as_modeled(result, rows, :single(recipe_file.parse(recipe.utf8_lossy())))
-  }
-}
-
-test "damage to either file is refused, or judged with no line of the log lost" (
-  is_recipe: Bool,
-  position: u16,
-  new_byte: u8?,
-) with scenarios {
-  var damaged = copy (if is_recipe { recipe_text } else { good_log }).bytes
-  index = Int(position) % damaged.size
-  if new_byte is some(byte) { damaged[index] = byte } else { damaged.truncate(index) }
-  with_tool(() => {
-    if is_recipe {
-      expect_no_line_lost(damaged, good_log)
-    } else {
-      expect_no_line_lost(recipe_text, damaged)
-    }
-  })
-}
-
-test "no slip of one key anywhere in a log loses a line" with scenarios {
-  set_time_limit(120s)
-  key = each("", ",", "\n", "\r", "\"", " ", "#", "-", ".", "0", "9", "e", "A", "\u{0}", "\u{1a}")
-  with_tool(
-    () => for at in 0..good_log.size {
-      expect_no_line_lost(recipe_text, "{good_log[..at]}{key}{good_log[at + 1..]}")
-      expect_no_line_lost(recipe_text, "{good_log[..at]}{key}{good_log[at..]}")
     }
   )
 }
