@@ -7,13 +7,14 @@
 import unicode
 import ./books { Book, NamedRecipe }
 import ./recipe_file { Entry, default_max_gap, lines_of, read_entries, read_max_gap, read_recipe }
+import ./recipes { is_sensible }
 
 const keywords: List<Str> = ["recipe", "batches"] + recipe_file.settings
 
 // Returns none if no line begins a recipe, since the file is then a single recipe.
 pub fn parse(text: Str) -> Book? {
   claim if succeeds and result is some(book) {
-    every named in book.recipes { recipe_file.is_sensible(named.recipe) }
+    every named in book.recipes { is_sensible(named.recipe) }
   }
 
   lines = lines_of(text)

@@ -6,10 +6,8 @@
 //     ceiling 32.5
 //     max-gap 90s
 import time
-import ./batches { Batch }
 import ./input { InputError, read_temperature }
-import ./recipes { Phase, Recipe, Temperature }
-import ./verdicts { judge }
+import ./recipes { Phase, Recipe, Temperature, is_sensible }
 
 // This allows for a reading each minute that comes a little late, but not for a missed one.
 pub const default_max_gap = 90s
@@ -18,27 +16,6 @@ pub const settings: [Str] = ["melt", "cool", "warm", "ceiling", "max-gap"]
 
 // What follows a keyword: all of it as it's written, and the words that come before any #.
 pub data Entry { line: Size, text: Text, words: List<Text> }
-
-pub spec fn is_sensible(recipe: Recipe) -> Bool {
-  (every phase in [recipe.melt, recipe.cool, recipe.warm] {
-    phase.low <= phase.high and phase.hold >= 0s
-  })
-    and recipe.ceiling >= recipe.cool.low
-    and recipe.ceiling >= recipe.warm.low
-    and recipe.ceiling <= recipe.melt.high
-    and recipe.max_gap > 0s
-}
-
-// Whatever slip a ceiling has, it never lets a cooled batch pass that got hotter than its melt
-// band.
-pub proof fn ceiling_is_never_off(batch: Batch, recipe: Recipe) {
-  require is_sensible(recipe)
-
-  claim if judge(batch, recipe).passed() {
-    judge(batch, recipe).cool is some(cool)
-      and every reading in batch.readings[cool.last..] { reading.temperature <= recipe.melt.high }
-  }
-}
 
 pub fn parse(text: Str) -> Recipe {
   claim if succeeds { is_sensible(result) }

@@ -15,3 +15,14 @@ pub data Recipe {
 }
 
 pub fn Phase.is_in_band(self, temperature: Temperature) -> Bool { @low <= temperature <= @high }
+
+// What every recipe that's accepted from a file is like.
+pub spec fn is_sensible(recipe: Recipe) -> Bool {
+  (every phase in [recipe.melt, recipe.cool, recipe.warm] {
+    phase.low <= phase.high and phase.hold >= 0s
+  })
+    and recipe.ceiling >= recipe.cool.low
+    and recipe.ceiling >= recipe.warm.low
+    and recipe.ceiling <= recipe.melt.high
+    and recipe.max_gap > 0s
+}

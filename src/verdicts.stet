@@ -1,7 +1,7 @@
 // Passes or fails a batch, and keeps the evidence.
 import ./batches { Batch, Reading }
 import ./holds { Span, first_hold, has_gap_after, is_first_hold, is_hold }
-import ./recipes { Recipe, Temperature }
+import ./recipes { Recipe, Temperature, is_sensible }
 
 // Each hold is the first to be completed after the one before it, and is none if that one is.
 pub data Verdict {
@@ -133,6 +133,17 @@ pub fn judge(batch: Batch, recipe: Recipe) -> Verdict {
     warm: first_hold(batch, recipe.warm, recipe.max_gap, cool.last + 1),
     too_hot: find_too_hot(batch.readings, recipe.ceiling, cool.last),
     gaps: find_gaps(batch.readings, recipe.max_gap, cool.last),
+  }
+}
+
+// Whatever slip a ceiling has, it never lets a cooled batch pass that got hotter than its melt
+// band.
+pub proof fn ceiling_is_never_off(batch: Batch, recipe: Recipe) {
+  require is_sensible(recipe)
+
+  claim if judge(batch, recipe).passed() {
+    judge(batch, recipe).cool is some(cool)
+      and every reading in batch.readings[cool.last..] { reading.temperature <= recipe.melt.high }
   }
 }
 
