@@ -6,7 +6,9 @@
 //     melt 45 to 50 for 3m
 import unicode
 import ./books { Book, NamedRecipe }
-import ./recipe_file { Entry, default_max_gap, lines_of, read_entries, read_max_gap, read_recipe }
+import ./input { InputError }
+import ./keyword_lines { Line, keyword_of, read_lines, split_lines }
+import ./recipe_file { default_max_gap, read_max_gap, read_recipe }
 import ./recipes { is_sensible }
 
 const keywords: List<Str> = ["recipe", "batches"] + recipe_file.settings
@@ -17,62 +19,48 @@ pub fn parse(text: Str) -> Book? {
     every named in book.recipes { is_sensible(named.recipe) }
   }
 
-  lines = lines_of(text)
+  texts = split_lines(text)
   var starts = List<Size>()
-  for index, line in lines {
+  for index, line in texts {
     if begins_recipe(line) { starts.push(index) }
   }
 
-  max_gap = read_shared_max_gap(lines[..try starts.first()])
+  max_gap = read_shared_max_gap(read_lines(texts[..try starts.first()], 1, keywords))
   var book = Book()
   for k, start in starts {
-    end = starts.get(k + 1) else lines.size
-    add_recipe(edit book, read_entries(lines[start..end], start + 1, keywords), max_gap)
+    end = starts.get(k + 1) else texts.size
+    add_recipe(edit book, read_lines(texts[start..end], start + 1, keywords), max_gap)
   }
 
   book
 }
 
 fn begins_recipe(line: Str) -> Bool {
-  recipe_file.split_line(line) is some((word, _)) and word.lower_ascii() == "recipe"
+  keyword_of(line) is some(keyword) and keyword.equals_no_case_ascii("recipe")
 }
 
-fn read_shared_max_gap(lines: [Str]) -> Duration {
-  entries = read_entries(lines, 1, keywords)
-  for keyword, entry in entries {
+fn read_shared_max_gap(lines: Map<Text, Line>) -> Duration {
+  for keyword, line in lines {
     if keyword != "max-gap" {
-      fail entry.error("only max-gap may stand above the first recipe line")
+      fail line.error("only max-gap may stand above the first recipe line")
     }
   }
 
-  read_max_gap(entries, default_max_gap)
+  read_max_gap(lines, default_max_gap)
 }
 
-fn add_recipe(edit book: Book, entries: Map<Text, Entry>, shared_max_gap: Duration) {
-  heading = entries["recipe"]
-  recipe = read_recipe(entries, shared_max_gap)
-  named = NamedRecipe { name: without_comment(heading), line: heading.line, recipe }
-  if entries.get("batches") is some(batches) {
-    beginnings = without_comment(batches).split(',').map(text => unicode.trim(text))
-    book.add(named, beginnings, batches.line)
+fn add_recipe(edit book: Book, lines: Map<Text, Line>, shared_max_gap: Duration) {
+  heading = lines["recipe"]
+  recipe = read_recipe(lines, shared_max_gap) catch e {
+    // A missing setting has no line of its own, so its recipe's is named.
+    fail InputError { ..e, line: e.line else heading.number }
+  }
+
+  named = NamedRecipe { name: heading.name_text(), line: heading.number, recipe }
+  if lines.get("batches") is some(batches) {
+    beginnings = batches.name_text().split(',').map(text => unicode.trim(text))
+    book.add(named, beginnings, batches.number)
   } else {
-    book.add(named, [], heading.line)
+    book.add(named, [], heading.number)
   }
-}
-
-// A name may hold a #, as "blend #2" does. One such as "#old" isn't guessed at, since taking it for
-// a comment would drop the rest of a list.
-fn without_comment(entry: Entry) -> Str {
-  for at, byte in entry.text.bytes {
-    if byte != '#' { continue }
-    match entry.text[at + 1..].chars.first() {
-      some('0'..='9') => {}
-      some(next) if not next.is_space() => fail entry.error(
-        "a # here needs a space after it to begin a comment, or a digit to be part of a name"
-      )
-      else => return unicode.trim(entry.text[..at])
-    }
-  }
-
-  unicode.trim(entry.text)
 }

@@ -7,6 +7,7 @@
 //     max-gap 90s
 import time
 import ./input { InputError, read_temperature }
+import ./keyword_lines { Line, read_lines, split_lines }
 import ./recipes { Phase, Recipe, Temperature, is_sensible }
 
 // This allows for a reading each minute that comes a little late, but not for a missed one.
@@ -14,113 +15,63 @@ pub const default_max_gap = 90s
 
 pub const settings: [Str] = ["melt", "cool", "warm", "ceiling", "max-gap"]
 
-// What follows a keyword: all of it as it's written, and the words that come before any #.
-pub data Entry { line: Size, text: Text, words: List<Text> }
-
 pub fn parse(text: Str) -> Recipe {
   claim if succeeds { is_sensible(result) }
 
-  read_recipe(read_entries(lines_of(text), 1, settings), default_max_gap)
+  read_recipe(read_lines(split_lines(text), 1, settings), default_max_gap)
 }
 
-pub fn read_recipe(entries: Map<Text, Entry>, usual_max_gap: Duration) -> Recipe {
+pub fn read_recipe(lines: Map<Text, Line>, usual_max_gap: Duration) -> Recipe {
   claim if succeeds and usual_max_gap > 0s { is_sensible(result) }
 
-  melt = read_phase(required(entries, "melt"))
-  cool = read_phase(required(entries, "cool"))
-  warm = read_phase(required(entries, "warm"))
-  ceiling_entry = required(entries, "ceiling")
-  ceiling = read_ceiling(ceiling_entry)
+  melt = read_phase(required(lines, "melt"))
+  cool = read_phase(required(lines, "cool"))
+  warm = read_phase(required(lines, "warm"))
+  ceiling_line = required(lines, "ceiling")
+  ceiling = read_ceiling(ceiling_line)
   if ceiling < warm.low {
-    fail ceiling_entry.error("the ceiling is below the whole warm band, so no batch could pass")
+    fail ceiling_line.error("the ceiling is below the whole warm band, so no batch could pass")
   }
 
   // The ceiling already applies to the reading that completes the cool hold.
   if ceiling < cool.low {
-    fail ceiling_entry.error("the ceiling is below the whole cool band, so no batch could pass")
+    fail ceiling_line.error("the ceiling is below the whole cool band, so no batch could pass")
   }
 
   if ceiling > melt.high {
-    fail ceiling_entry.error(
+    fail ceiling_line.error(
       "the ceiling is above the whole melt band, so a batch could melt again and pass"
     )
   }
 
-  Recipe { melt, cool, warm, ceiling, max_gap: read_max_gap(entries, usual_max_gap) }
+  Recipe { melt, cool, warm, ceiling, max_gap: read_max_gap(lines, usual_max_gap) }
 }
 
-pub fn lines_of(text: Str) -> List<Str> { text.trim_prefix("\u{feff}").lines() }
-
-// Returns a line's first word and all that follows it, or none if it has only a comment.
-pub fn split_line(line: Str) -> (Str, Str)? {
-  content = line.trim()
-  word = try content.cut('#').0.words().first()
-  (word, content[word.size..])
+fn required(lines: Map<Text, Line>, keyword: Str) -> read Line {
+  lines.get(keyword) else fail InputError { message: "the recipe has no {keyword} line" }
 }
 
-pub fn read_entries(lines: [Str], first_line: Size, keywords: [Str]) -> Map<Text, Entry> {
-  var entries = Map<Text, Entry>()
-  for index, line in lines {
-    refuse_line_breaks(line, first_line + index)
-    (first_word, rest) = split_line(line) else continue
-    keyword = first_word.lower_ascii()
-    words: List<Text> = rest.cut('#').0.words().map(word => "{word}")
-    entry = Entry { line: first_line + index, text: rest, words }
-    if not keywords.has(keyword) {
-      fail entry.error("\"{first_word}\" isn't one of {keywords.join(", ")}")
-    }
-
-    if entries.get(keyword) is some(earlier) {
-      fail entry.error("{keyword} was already given on line {earlier.line}")
-    }
-
-    entries[keyword] = entry
-  }
-
-  entries
-}
-
-// An editor may show any of these as a new line, but a comment would run on past it.
-fn refuse_line_breaks(text: Str, line: Size) {
-  for c in text.chars {
-    if c is '\r' | '\u{b}' | '\u{c}' | '\u{85}' | '\u{2028}' | '\u{2029}' {
-      code = Int(c).hex(4).upper_ascii()
-      fail InputError {
-        line,
-        message: "U+{code} could hide a line here: end each line with LF or CR LF",
-      }
-    }
-  }
-}
-
-fn required(entries: Map<Text, Entry>, keyword: Str) -> Entry {
-  entries.get(keyword) else fail InputError {
-    line: entries.get("recipe")?.line,  // Only a recipe in a book has a line of its own.
-    message: "the recipe has no {keyword} line",
-  }
-}
-
-fn read_phase(entry: Entry) -> Phase {
-  words = entry.words
+fn read_phase(line: Line) -> Phase {
+  words = line.words()
   if words.size < 5 or words[1].lower_ascii() != "to" or words[3].lower_ascii() != "for" {
-    fail entry.error("write a phase's band and hold time as in \"cool 27 to 28 for 3m\"")
+    fail line.error("write a phase's band and hold time as in \"cool 27 to 28 for 3m\"")
   }
 
-  low = read_temperature(words[0], entry.line)
-  high = read_temperature(words[2], entry.line)
-  if low > high { fail entry.error("write the lower end of the band first") }
-  Phase { low, high, hold: read_duration(words[4..].join(" "), entry.line) }
+  low = read_temperature(words[0], line.number)
+  high = read_temperature(words[2], line.number)
+  if low > high { fail line.error("write the lower end of the band first") }
+  Phase { low, high, hold: read_duration(words[4..].join(" "), line.number) }
 }
 
-fn read_ceiling(entry: Entry) -> Temperature {
-  [word] = entry.words else fail entry.error("write the ceiling as in \"ceiling 32.5\"")
-  read_temperature(word, entry.line)
+fn read_ceiling(line: Line) -> Temperature {
+  [word] = line.words() else fail line.error("write the ceiling as in \"ceiling 32.5\"")
+  read_temperature(word, line.number)
 }
 
-pub fn read_max_gap(entries: Map<Text, Entry>, usual: Duration) -> Duration {
-  entry = entries.get("max-gap") else return usual
-  max_gap = read_duration(entry.words.join(" "), entry.line)
-  if max_gap == 0s { fail entry.error("max-gap has to be more than zero") }
+pub fn read_max_gap(lines: Map<Text, Line>, usual: Duration) -> Duration {
+  line = lines.get("max-gap") else return usual
+  max_gap = read_duration(line.words().join(" "), line.number)
+  if max_gap == 0s { fail line.error("max-gap has to be more than zero") }
   max_gap
 }
 
@@ -131,5 +82,3 @@ fn read_duration(text: Str, line: Size) -> Duration {
     message: "\"{text}\" isn't a length of time: write one such as 90s, 5m or 1m30s",
   }
 }
-
-pub fn Entry.error(self, take message: Text) -> InputError { InputError { line: @line, message } }
