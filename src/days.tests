@@ -1,13 +1,13 @@
 import ./assignments { RecipeFile }
 import ./log_file
-import ./samples { dark }
+import ./samples { dark, error_text }
 
 // Lists the lines of each batch that's kept, of a log whose rows are a name and a time.
 fn kept(rows: [Str], day: Str) -> Text {
   log = "batch,time,temperature\n" + rows.map(row => "{row},46\n").join("")
   date = Date.parse(day) else panic("not a date")
-  batches = log_file.parse(log) catch e { return e.message }
-  selected = select(RecipeFile.single(dark).assign(batches), date) catch e { return e.message }
+  batches = log_file.parse(log) catch e { return error_text(e) }
+  selected = select(RecipeFile.single(dark).assign(batches), date) catch e { return error_text(e) }
 
   selected
     .map(assignment => assignment.batch)

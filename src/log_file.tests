@@ -1,15 +1,12 @@
-import ./samples { book_of }
+import ./samples { book_of, error_text }
 
 const header = "batch,time,temperature\n"
 const one_line_only = "a quote isn't closed here, and a cell has to stay on one line"
 const has_nul = "this line has a NUL byte, so rows may have been lost here"
 
 // Lists each batch's readings as LINE:SECONDS:TEMPERATURE, with seconds since its first reading.
-fn outline(text: Str) -> Text {
-  batches = parse(text) catch e {
-    return if e.line is some(line) { "line {line}: {e.message}" } else { e.message }
-  }
-
+fn readings_in(text: Str) -> Text {
+  batches = parse(text) catch e { return error_text(e) }
   batches
     .map(batch => {
       readings = batch.readings.map(reading => {
@@ -23,18 +20,18 @@ fn outline(text: Str) -> Text {
 }
 
 fn two_readings(first_time: Str, second_time: Str) -> Text {
-  outline("{header}a,{first_time},1\na,{second_time},2\n")
+  readings_in("{header}a,{first_time},1\na,{second_time},2\n")
 }
 
 test "batches may be interleaved, and a name's case doesn't matter" {
   rows = "Dark,2027-01-06 09:00,46\nmilk,2027-01-06 08:00,40.5\n dark ,2027-01-06 09:01,27.0625\n"
-  expect outline(header + rows) == "Dark 2:0:46 4:60:27.0625; milk 3:0:40.5"
+  expect readings_in(header + rows) == "Dark 2:0:46 4:60:27.0625; milk 3:0:40.5"
 }
 
 test "a spreadsheet's export is read, and its lines keep their numbers" {
   text = "\u{feff}Temperature, Note ,TIME,Batch\r\n"
     + "46,\"stirred, slowly\",2027-01-06 09:00,a\r\n\r\n,,,\r\n 47 ,, 2027-01-06 09:01 ,a"
-  expect outline(text) == "a 2:0:46 5:60:47"
+  expect readings_in(text) == "a 2:0:46 5:60:47"
 }
 
 test "a pair of ditto marks can't hide a reading inside a note" {
@@ -46,7 +43,7 @@ test "a pair of ditto marks can't hide a reading inside a note" {
     "\nbatch,time,temperature,\"\na,2027-01-06 09:00,99,\"\na,2027-01-06 09:01,31,\n",
   )
 
-  expect outline(text) == "line 2: {one_line_only}"
+  expect readings_in(text) == "line 2: {one_line_only}"
 }
 
 test "stray quotes can't hide a reading when one of their rows has a slip in it too" {
@@ -57,7 +54,7 @@ test "stray quotes can't hide a reading when one of their rows has a slip in it 
     "a,2027-01-06 09:00,31,\"glossy\na,2027-01-06 09:01,99,tray 12\",Jo\n",
   )
 
-  expect outline("batch,time,temperature,note,cook\n{rows}") == "line 2: {one_line_only}"
+  expect readings_in("batch,time,temperature,note,cook\n{rows}") == "line 2: {one_line_only}"
 }
 
 test "a note may have commas and times, but no line break" {
@@ -71,8 +68,8 @@ test "a note may have commas and times, but no line break" {
   )
 
   log = "batch,time,temperature,note\na,2027-01-06 09:00,31,"
-  expect outline("{log}\"{note}\"") == "line 2: {one_line_only}"
-  expect outline("{log}\"{note.replace("\n", "")}\"") == "a 2:0:31"
+  expect readings_in("{log}\"{note}\"") == "line 2: {one_line_only}"
+  expect readings_in("{log}\"{note.replace("\n", "")}\"") == "a 2:0:31"
 }
 
 test "times may cross midnight, tie, have fractions or change their offset" {
@@ -109,13 +106,13 @@ test "a time that isn't one is refused" {
 
 test "a temperature is never guessed or rounded" {
   text = each("", "ERR", "NaN", "31C", "32.5000001", "99999999999999999999")
-  expect outline("{header}a,2027-01-06 09:00,{text}")
+  expect readings_in("{header}a,2027-01-06 09:00,{text}")
     == "line 2: \"{text}\" isn't a temperature: write a number such as 31.5, with at most 6 decimals"
 }
 
 test "a row that lacks a name, or has too few or too many cells, is refused" {
-  expect outline("{header} ,2027-01-06 09:00,31") == "line 2: this reading has no batch name"
-  expect outline(header + each("a,2027-01-06 09:00", "a,2027-01-06 09:00,32,9"))
+  expect readings_in("{header} ,2027-01-06 09:00,31") == "line 2: this reading has no batch name"
+  expect readings_in(header + each("a,2027-01-06 09:00", "a,2027-01-06 09:00,32,9"))
     == "line 2: a row has a different number of cells than the header"
 }
 
@@ -126,27 +123,28 @@ test "any other fault in the CSV has its own message, even with an open quote be
     ("\"31\"\r\"", "a CR isn't followed by an LF"),
   )
 
-  expect outline("{header}\"a\",2027-01-06 09:00,31\n\na,2027-01-06 09:01,{cell}\n\"a\n")
+  expect readings_in("{header}\"a\",2027-01-06 09:00,31\n\na,2027-01-06 09:01,{cell}\n\"a\n")
     == "line 4: {message}"
 }
 
 test "a log needs each column once, and a reading" {
   advice = "begin it with the line batch,time,temperature"
-  expect outline("") == "the log has no batch column: {advice}"
-  expect outline("batch,time,temp\n") == "the log has no temperature column: {advice}"
-  expect outline("batch,time,temperature,Temperature\n") == "line 1: two columns have the same name"
-  expect outline(header) == "the log has no readings"
+  expect readings_in("") == "the log has no batch column: {advice}"
+  expect readings_in("batch,time,temp\n") == "the log has no temperature column: {advice}"
+  expect readings_in("batch,time,temperature,Temperature\n")
+    == "line 1: two columns have the same name"
+  expect readings_in(header) == "the log has no readings"
 }
 
 test "other columns may share a name, and blank rows may come above the header" {
-  expect outline("batch,time,temperature,unit,humidity,unit\na,2027-01-06 09:00,31,C,40,%")
+  expect readings_in("batch,time,temperature,unit,humidity,unit\na,2027-01-06 09:00,31,C,40,%")
     == "a 2:0:31"
-  expect outline(",,\n{header}a,2027-01-06 09:00,31") == "a 3:0:31"
+  expect readings_in(",,\n{header}a,2027-01-06 09:00,31") == "a 3:0:31"
 }
 
-// Outlines a log with a reading under each name.
+// Reads a log that has a reading under each name.
 fn two_names(first: Str, second: Str) -> Text {
-  outline("{header}\"{first}\",2027-01-06 09:00,1\n\"{second}\",2027-01-06 09:01,2\n")
+  readings_in("{header}\"{first}\",2027-01-06 09:00,1\n\"{second}\",2027-01-06 09:01,2\n")
 }
 
 fn chars_where(accepts: fn(Char) -> Bool) -> List<Char> {
@@ -191,7 +189,7 @@ test "no control character makes a second batch, and only NUL is refused outside
       expect two_names(name, "{name[..at]}{control}{name[at..]}").starts_with("line 3: ")
     }
 
-    noted = outline("batch,time,temperature,note{control}\na,2027-01-06 09:00,31,{control}")
+    noted = readings_in("batch,time,temperature,note{control}\na,2027-01-06 09:00,31,{control}")
     expect noted == if control == '\u{0}' { "line 1: {has_nul}" } else { "a 2:0:31" }
   }
 }
@@ -314,7 +312,7 @@ test "each row reaches its own batch once, with its own line, time and temperatu
 ) {
   draft = Draft.of(layout, lines)
   if draft.batches.is_empty() {
-    expect outline(draft.finished()) == "the log has no readings"
+    expect readings_in(draft.finished()) == "the log has no readings"
   } else {
     expect parse(draft.finished()).map(batch => (batch.name, batch.readings))
       == draft.batches.values()
@@ -344,7 +342,7 @@ test "a bad row anywhere in a good log is refused, by its own line" (
   )
   draft.add_cells(bad_cells)
   draft.add_lines(later)
-  expect outline(draft.finished()).starts_with("line {line}: ")
+  expect readings_in(draft.finished()).starts_with("line {line}: ")
 }
 
 test "a NUL anywhere in a good log is refused, by its own line" (
@@ -354,15 +352,16 @@ test "a NUL anywhere in a good log is refused, by its own line" (
 ) {
   text = Draft.of(layout, lines).finished()
   at = text.first_bytes(Int(position) % (text.size + 1)).size
-  expect outline("{text[..at]}\u{0}{text[at..]}") == "line {text[..at].count("\n") + 1}: {has_nul}"
+  expect readings_in("{text[..at]}\u{0}{text[at..]}")
+    == "line {text[..at].count("\n") + 1}: {has_nul}"
 }
 
 test "of a NUL and another fault, the one on the earlier line is named" {
   nul = each("\u{0}", "\u{0}\"a\",2027-01-06 09:00,31", "a,2027-01-06 09:00,31\u{0}")
   fault =
     each("a,noon,31", "a,2027-01-06 09:00", "a,2027-01-06 09:00,3\"1", "a,2027-01-06 09:00,\"31")
-  expect outline("{header}{nul}\n{fault}\n") == "line 2: {has_nul}"
-  expect outline("{header}{fault}\n{nul}\n") == outline("{header}{fault}\n")
+  expect readings_in("{header}{nul}\n{fault}\n") == "line 2: {has_nul}"
+  expect readings_in("{header}{fault}\n{nul}\n") == readings_in("{header}{fault}\n")
 }
 
 // What else can be wrong with a row that's typed by hand.
@@ -454,7 +453,7 @@ test "a line break in any quoted cell is refused, by the line where its quote op
   draft.add_cells(cells)
   if kind is :blank_above { draft.add_cells(["batch", "time", "temperature", "note"]) }
   draft.add_lines(later)
-  expect outline(draft.finished()) == "line {line}: {one_line_only}"
+  expect readings_in(draft.finished()) == "line {line}: {one_line_only}"
 }
 
 table OtherName | text: Str {
@@ -478,12 +477,12 @@ test "other columns and blank rows change nothing but the line numbers" (
 
   commas = ",".repeat(names.size - 1)
   blanks = blank_rows.map(has_cells => if has_cells { " {commas}\n" } else { "\n" }).join("")
-  expect outline("{blanks}{names.join(",")}\n{blanks}{cells.join(",")}\n{blanks}")
+  expect readings_in("{blanks}{names.join(",")}\n{blanks}{cells.join(",")}\n{blanks}")
     == "a {2 * blank_rows.size + 2}:0:31"
 
   // With two of a column that's needed, either could be the one that fails the batch.
   repeated = each("Batch", "time", " temperature")
-  expect outline("{blanks}{names.join(",")},{repeated}\n{cells.join(",")},99")
+  expect readings_in("{blanks}{names.join(",")},{repeated}\n{cells.join(",")},99")
     == "line {blank_rows.size + 1}: two columns have the same name"
 }
 
@@ -493,7 +492,7 @@ fn namings(headings: Str, rows: [(Str, Str)]) -> Text {
   lines = rows.map(((name, cells)) => "{name},2027-01-06 09:00,31,{cells}\n")
   book = book_of([("Dark", []), ("Dark milk", [])])
   batches = parse("batch,time,temperature,{headings}\n{lines.join("")}", book) catch e {
-    return "line {e.line else 0}: {e.message}"
+    return error_text(e)
   }
 
   batches
@@ -546,7 +545,7 @@ test "without a book, recipe columns are ignored" {
 test "only LF and CR break a line of a log" {
   other = each("\u{b}", "\u{c}", "\u{85}", "\u{2028}", "\u{2029}")
   note = "\"stirred{other}a,2027-01-06 09:01,99,\""
-  expect outline(
+  expect readings_in(
     "batch,time,temperature,note\na,2027-01-06 09:00,31,{note}\na,2027-01-06 09:02,30,"
   ) == "a 2:0:31 3:120:30"
 }

@@ -1,5 +1,5 @@
 import random
-import ./samples { batch_of, dark }
+import ./samples { batch_of, dark, refusal, refusal_of, with_line }
 import ./verdicts { judge }
 
 const dark_lines: [Str] = [
@@ -10,70 +10,61 @@ const dark_lines: [Str] = [
   "max-gap 90s",
 ]
 
-// The sample recipe, with one of its lines replaced.
-fn dark_with(line: Size, replacement: Str) -> Text {
-  var lines = copy dark_lines
-  lines[line - 1] = replacement
-  lines.join("\n")
-}
-
-fn refusal(line: Size, replacement: Str) -> Text { refusal_of(dark_with(line, replacement)) }
-
-fn refusal_of(text: Str) -> Text {
-  _ = parse(text) catch e {
-    return if e.line is some(at) { "{at}: {e.message}" } else { e.message }
-  }
-
-  "accepted"
-}
-
 test "each line sets its part of the recipe, in any order" {
   expect parse(dark_lines.join("\n")) == dark
   expect parse(dark_lines.reversed().join("\n")) == dark
-  expect parse(dark_with(5, "max-gap 5m")).max_gap == 5m
+  expect parse(with_line(dark_lines, 5, "max-gap 5m")).max_gap == 5m
 }
 
 test "max-gap is 90 seconds unless the recipe says otherwise" {
-  expect parse(dark_with(5, "")).max_gap == 90s
+  expect parse(with_line(dark_lines, 5, "")).max_gap == 90s
 }
 
 test "comments, capitals, spacing and the marks that editors add make no difference" {
-  expect parse(dark_with(1, "\u{feff}# Dark\r\n\r\n Melt\t45.0  TO 50 For 2 minutes # slowly\r"))
-    == dark
+  expect parse(
+    with_line(dark_lines, 1, "\u{feff}# Dark\r\n\r\n Melt\t45.0  TO 50 For 2 minutes # slowly\r")
+  ) == dark
 }
 
 test "a recipe that lacks a line, repeats one or has an unknown one is refused" {
-  expect refusal(2, "") == "the recipe has no cool line"
-  expect refusal(4, "# ceiling 32.5") == "the recipe has no ceiling line"
-  expect refusal(5, "ceiling 40") == "5: ceiling was already given on line 4"
-  expect refusal(5, "maxgap 10s") == `5: "maxgap" isn't one of melt, cool, warm, ceiling, max-gap`
-  expect refusal(5, "batches a") == `5: "batches" isn't one of melt, cool, warm, ceiling, max-gap`
+  expect refusal(dark_lines, 2, "") == "the recipe has no cool line"
+  expect refusal(dark_lines, 4, "# ceiling 32.5") == "the recipe has no ceiling line"
+  expect refusal(dark_lines, 5, "ceiling 40") == "line 5: ceiling was already given on line 4"
+  expect refusal(dark_lines, 5, "maxgap 10s")
+    == `line 5: "maxgap" isn't one of melt, cool, warm, ceiling, max-gap`
+  expect refusal(dark_lines, 5, "batches a")
+    == `line 5: "batches" isn't one of melt, cool, warm, ceiling, max-gap`
 }
 
 test "a line of the wrong shape is refused" {
-  expect refusal(2, each("cool", "cool 27 to 28", "cool 27 - 28 for 2m", "cool 27 to 28 in 2m"))
-    == `2: write a phase's band and hold time as in "cool 27 to 28 for 3m"`
-  expect refusal(4, each("ceiling", "ceiling 32 5")) == `4: write the ceiling as in "ceiling 32.5"`
-  expect refusal(4, "ceiling 32,5")
-    == `4: "32,5" isn't a temperature: write a number such as 31.5, with at most 6 decimals`
+  expect refusal(
+    dark_lines,
+    2,
+    each("cool", "cool 27 to 28", "cool 27 - 28 for 2m", "cool 27 to 28 in 2m"),
+  ) == `line 2: write a phase's band and hold time as in "cool 27 to 28 for 3m"`
+  expect refusal(dark_lines, 4, each("ceiling", "ceiling 32 5"))
+    == `line 4: write the ceiling as in "ceiling 32.5"`
+  expect refusal(dark_lines, 4, "ceiling 32,5")
+    == `line 4: "32,5" isn't a temperature: write a number such as 31.5, with at most 6 decimals`
 }
 
 test "a time needs a unit, and can't be negative" {
   time_text = each("5", "-5m", "1:30")
-  expect refusal(2, "cool 27 to 28 for {time_text}")
-    == "2: \"{time_text}\" isn't a length of time: write one such as 90s, 5m or 1m30s"
+  expect refusal(dark_lines, 2, "cool 27 to 28 for {time_text}")
+    == "line 2: \"{time_text}\" isn't a length of time: write one such as 90s, 5m or 1m30s"
 }
 
 test "a recipe that no batch could meet is refused" {
-  expect refusal(2, "cool 28 to 27 for 2m") == "2: write the lower end of the band first"
-  expect refusal(4, "ceiling 30.9")
-    == "4: the ceiling is below the whole warm band, so no batch could pass"
-  expect refusal(5, "max-gap 0s") == "5: max-gap has to be more than zero"
+  expect refusal(dark_lines, 2, "cool 28 to 27 for 2m")
+    == "line 2: write the lower end of the band first"
+  expect refusal(dark_lines, 4, "ceiling 30.9")
+    == "line 4: the ceiling is below the whole warm band, so no batch could pass"
+  expect refusal(dark_lines, 5, "max-gap 0s") == "line 5: max-gap has to be more than zero"
 }
 
 test "a recipe may be as tight as a batch could still meet" {
-  expect refusal(2, "cool 27 to 27 for 0s") == "accepted"
-  expect refusal(4, "ceiling 31") == "accepted"
+  expect refusal(dark_lines, 2, "cool 27 to 27 for 0s") == "accepted"
+  expect refusal(dark_lines, 4, "ceiling 31") == "accepted"
 }
 
 data Band { low: i32, width: u16, seconds: u16 }
@@ -165,7 +156,7 @@ test "however a line ends, every setting that an editor shows is read, or the re
   seed: u64,
   is_crlf: Bool,
 ) {
-  var lines = dark_with(5, "max-gap 30s\n\n# Dark").lines().map(line => "{line}")
+  var lines = with_line(dark_lines, 5, "max-gap 30s\n\n# Dark").lines().map(line => "{line}")
   var rng = random.new(seed)
   rng.shuffle(edit lines)
   at = each(0..lines.size)
@@ -183,7 +174,7 @@ test "however a line ends, every setting that an editor shows is read, or the re
     expect parse(text) == Recipe { ..dark, max_gap: 30s }
   } else {
     expect refusal_of(text)
-      == "{at + 1}: {end.refused_as} could hide a line here: end each line with LF or CR LF"
+      == "line {at + 1}: {end.refused_as} could hide a line here: end each line with LF or CR LF"
   }
 }
 
@@ -195,7 +186,7 @@ test "a comment may hold any character that doesn't end a line" {
     }
   }
 
-  expect parse(dark_with(4, "ceiling 32.5 #{comment}")) == dark
+  expect parse(with_line(dark_lines, 4, "ceiling 32.5 #{comment}")) == dark
 }
 
 // max-gap is the one line that could be skipped without being missed.
@@ -204,7 +195,7 @@ test "a slip in the max-gap line never leaves the default in its place" {
   at = each(0..line.size)
   key = each("", " ", "\n", "-", ".", "0", "x")
   slipped = each("{line[..at]}{key}{line[at + 1..]}", "{line[..at]}{key}{line[at..]}")
-  recipe = parse(dark_with(5, slipped)) catch e {
+  recipe = parse(with_line(dark_lines, 5, slipped)) catch e {
     expect e.line is some(5 | 6)
     return
   }

@@ -1,6 +1,9 @@
-// A recipe, and ways to make batches, for the tests to share.
+// A recipe, ways to make books, batches and faulty files, and one way to write an error, for the
+// tests to share.
+import ./assignments { RecipeFile }
 import ./batches { Batch, Reading }
 import ./books { Book, NamedRecipe }
+import ./input { InputError }
 import ./recipes { Phase, Recipe, Temperature }
 
 pub const dark = Recipe {
@@ -51,4 +54,25 @@ pub fn batch_of(minutes: Str) -> Batch {
   }
 
   timed_batch(points)
+}
+
+// Makes a file of these lines, with one of them replaced.
+pub fn with_line(lines: [Str], line: Size, replacement: Str) -> Text {
+  var changed = copy lines
+  changed[line - 1] = replacement
+  changed.join("\n")
+}
+
+pub fn error_text(error: InputError) -> Text {
+  if error.line is some(line) { "line {line}: {error.message}" } else { error.message }
+}
+
+// Says why a recipe or a book is refused, or else "accepted".
+pub fn refusal_of(text: Str) -> Text {
+  _ = RecipeFile.parse(text) catch e { return error_text(e) }
+  "accepted"
+}
+
+pub fn refusal(lines: [Str], line: Size, replacement: Str) -> Text {
+  refusal_of(with_line(lines, line, replacement))
 }
