@@ -164,6 +164,21 @@ test "a batch that runs past midnight gets its whole verdict on both days" with 
   })
 }
 
+test "of several days, the last counts" with scenarios {
+  with_tool(() => {
+    expected = check_files(recipe_text, season_log(), day: "2027-01-06")
+    expect run_command("--day 2027-01-05 --day 2027-01-06 recipe log") == expected
+  })
+}
+
+test "a lot number that's used again joins the old batch" with scenarios {
+  with_tool(() => {
+    expect outline(
+      check_files(recipe_text, season_log().replace("lot-2", "lot-1"), day: "2027-01-06")
+    ) == ["FAIL  lot-1", "1 batch on 2027-01-06: 0 passed, 1 failed"]
+  })
+}
+
 test "a day with no readings is refused by name" with scenarios {
   recipe = each(recipe_text, "recipe Dark\nbatches lot-\n{recipe_text}")
   with_tool(() => {

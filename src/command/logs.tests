@@ -3,7 +3,7 @@ import server/scenarios { CommandResult, run_command, write_file }
 import ../main { with_tool }
 import ../recipes { Temperature }
 import ./helpers {
-  check_files, good_log, good_long_holds, long_holds_recipe, recipe_text, refused, rows_of,
+  check_files, good_log, good_long_holds, header, long_holds_recipe, recipe_text, refused, rows_of,
 }
 
 test "a spreadsheet's export in Fahrenheit passes, though the clocks go back during it"
@@ -56,6 +56,13 @@ test "a bad line exits with 2, and no batch is passed without it" with scenarios
   with_tool(() => {
     expect run_command("recipe -", input: "{good_log}\n,2027-01-06 09:06,40")
       == refused("standard input, line 8: this reading has no batch name")
+  })
+}
+
+test "a header that's repeated lower down is refused" with scenarios {
+  with_tool(() => {
+    expect check_files(recipe_text, "{good_log}\n{header}")
+      == refused(`log, line 8: "time" isn't a date and time: write one such as 2027-01-06 09:30:00`)
   })
 }
 
