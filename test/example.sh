@@ -15,6 +15,9 @@ expect_exit() {
   fi
 }
 
+expect_exit 1 "$PROGRAM" dark.recipe "$examples/one-batch.csv" > out
+sed -n '/^    FAIL  lot 7$/,/^    1 batch: /{s/^    //;p;}' "$examples/../README.md" | diff - out
+
 expect_exit 1 "$PROGRAM" dark.recipe batches.csv > out
 diff "$examples/report.txt" out
 
