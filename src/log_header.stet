@@ -18,6 +18,7 @@ fn read_header(edit reader: csv.Reader, has_book: Bool) -> Header {
 
   spec var above = List<Row>()
   while reader.next() {
+    // Only blank rows have been passed so far.
     invariant is_plain(reader) and are_blank_rows_of(above, table)
     invariant rows_left(reader) == table[above.size..]
 
